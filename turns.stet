@@ -1,0 +1,78 @@
+// Fills a table by letting machines take turns to claim their favorite free slot. This is Maglev
+// hashing (Eisenbud and others, NSDI 2016), with a quota for each machine.
+import xxh
+
+import ./shares { SlotCount }
+
+pub fn is_prime(number: SlotCount) -> Bool {
+  claim if result { number >= 2 }
+
+  for divisor in 2..=number.isqrt() {
+    if number % divisor == 0 { return false }
+  }
+
+  number >= 2
+}
+
+// A machine's order of preference: the slot `next`, and then each slot that's `stride` further on,
+// wrapping around. If the table's size is prime, that visits every slot before it repeats one.
+pub data Preference { next: SlotCount, stride: SlotCount }
+
+// The order depends on the name alone, so a machine goes for the same slots whoever else is there.
+pub fn Preference.of(name: Str, size: SlotCount) -> Preference {
+  require size >= 2
+
+  Preference {
+    next: Int(xxh.xxh64(name, seed: 1) % u64(size)),
+    stride: 1 + Int(xxh.xxh64(name, seed: 2) % u64(size - 1)),
+  }
+}
+
+// Takes the most preferred slot that's still free, and returns it.
+fn Preference.take_slot(edit self, edit taken: [Bool]) -> Int {
+  var slot: Int = @next
+  while taken[slot] { slot = step(slot, @stride, taken.size) }
+  taken[slot] = true
+  @next = step(slot, @stride, taken.size)
+  slot
+}
+
+// This is (slot + stride) % size, without a division in the innermost loop.
+fn step(slot: Int, stride: Int, size: Int) -> Int {
+  wraps_at = size - stride
+  if slot >= wraps_at { slot - wraps_at } else { slot + stride }
+}
+
+// Returns the owner of each slot, as a position in `quotas`. The size has to be prime, or a machine
+// might circle forever without coming to a free slot.
+//
+// Each machine spreads its quota evenly over the rounds, so that they all finish together. With one
+// slot a turn, the heavy machines would be left with whatever the light ones didn't want, and far
+// more slots would change hands when the quotas change.
+pub fn fill(size: SlotCount, quotas: [Int], take preferences: List<Preference>) -> List<u32> {
+  require is_prime(size), preferences.size == quotas.size
+  require preferences.all(preference => preference.next < size and 0 < preference.stride < size)
+  require quotas.all(quota => quota >= 0), quotas.sum() == size
+
+  claim result.size == size
+  tested claim every owner in result { owner < quotas.size }
+  tested claim every machine, quota in quotas { result.count(owner => owner == machine) == quota }
+
+  var owners = List.filled(size, u32(0)), taken = List.filled(size, false)
+  var held = List.filled(quotas.size, 0)
+
+  // Machines with no quota are left out, so that they cost no time and don't affect the others.
+  takers = List.filled_by(quotas.size, machine => machine).filter(machine => quotas[machine] > 0)
+  rounds = size.ceil_div(takers.size)
+  for round in 0..rounds {
+    for machine in takers {
+      while held[machine] * rounds < quotas[machine] * (round + 1) {
+        slot = preferences[machine].take_slot(edit taken)
+        owners[slot] = u32(machine)
+        held[machine] += 1
+      }
+    }
+  }
+
+  owners
+}
