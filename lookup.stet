@@ -1,0 +1,69 @@
+// The flat table that says which machine gets a new connection.
+import xxh
+
+import ./roster { DuplicateName, Machine }
+import ./shares { SlotCount }
+import ./turns { Preference }
+
+// This takes 256 KB, and gives each of 100 equal machines its share to within 0.2%.
+pub const default_size = 65_537
+
+// A table never changes once it's built. Each of `owners` is a position in `machines`, which is
+// sorted by name. If no machine has a weight, no slot has an owner, and `owners` is empty.
+pub type SlotTable {
+  pub readonly size: SlotCount,
+  pub readonly machines: List<Machine>,
+  owners: List<u32>,
+}
+
+pub SlotTable is Equal
+
+pub data InvalidSize { size: Int }
+
+InvalidSize is Shown {
+  fn text(self) -> Text {
+    "a table's size must be a prime below 2^31, and {@size} isn't"
+  }
+}
+
+pub fn SlotTable.new(machines: [Machine], size: Int = default_size) -> SlotTable
+    fails InvalidSize | DuplicateName {
+  slots = SlotCount.of(size) else fail InvalidSize { size }
+  if not turns.is_prime(slots) { fail InvalidSize { size } }
+  build(roster.in_name_order(machines), slots)
+}
+
+fn build(take machines: List<Machine>, size: SlotCount) -> SlotTable {
+  weights = machines.map(machine => machine.weight)
+  if weights.all(weight => weight == 0) { return SlotTable { size, machines, owners: [] } }
+
+  preferences = machines.map(machine => Preference.of(machine.name, size))
+  SlotTable {
+    size,
+    machines,
+    owners: turns.fill(size, shares.apportion(size, weights), preferences),
+  }
+}
+
+// Returns the machine for a new connection, or none if no machine has a weight. A connection is any
+// bytes that identify it, such as its addresses and ports.
+pub fn SlotTable.choose(self, connection: [u8]) -> read Machine? { @owner(@slot_of(connection)) }
+
+// Returns a connection's slot, which is the same in every table of this size.
+pub fn SlotTable.slot_of(self, connection: [u8]) -> Int {
+  // Scaling the hash spreads connections as evenly as a remainder would, with no division.
+  Int(xxh.xxh64(connection).mul_high(u64(@size)))
+}
+
+// Returns the machine that has this slot, or none if no machine has a weight.
+pub fn SlotTable.owner(self, slot: Int) -> read Machine? {
+  require 0 <= slot < @size
+
+  if @owners.is_empty() { none } else { @machines[@owners[slot]] }
+}
+
+// Returns how many slots the named machine has, by looking at every slot.
+pub fn SlotTable.slot_count(self, name: Str) -> Int {
+  position = @machines.find_where(machine => machine.name == name) else return 0
+  @owners.count(owner => owner == position)
+}

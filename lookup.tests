@@ -1,0 +1,67 @@
+import random
+
+import ./clusters { Board, cluster }
+
+fn owner_names(slots: SlotTable) -> List<Text?> {
+  List.filled_by(slots.size, slot => slots.owner(slot).map(machine => copy machine.name))
+}
+
+test "faster boards get more of the slots" {
+  slots = SlotTable.new(cluster([("zero", 1), ("pi", 4), ("rock", 8)]))
+  expect slots.slot_count("zero") == 5041    // Its exact share is 5041.3.
+  expect slots.slot_count("pi") == 20_165    // 20,165.2
+  expect slots.slot_count("rock") == 40_331  // 40,330.5
+  expect slots.slot_count("stranger") == 0
+}
+
+test "each machine is within one slot of its share" (members: List<(Board, u32)>) {
+  machines = clusters.of_boards(members)
+  total = machines.sum(machine => Int(machine.weight))
+  slots = SlotTable.new(machines, each(2, 5, 101))
+  for machine in machines {
+    count = owner_names(slots).count(name => name == machine.name)
+    expect slots.slot_count(machine.name) == count
+    if total > 0 {
+      expect (count * total - slots.size * machine.weight).abs() < total
+    }
+  }
+}
+
+test "the order of the list doesn't matter" (members: List<(Board, u32)>, seed: u64) {
+  machines = clusters.of_boards(members)
+  var shuffled = copy machines, rng = random.new(seed)
+  rng.shuffle(edit shuffled)
+  expect SlotTable.new(shuffled, 31) == SlotTable.new(machines, 31)
+}
+
+test "a connection is turned away only if no machine has a weight" (
+  members: List<(Board, u32)>,
+  connection: List<u8>,
+) {
+  machines = clusters.of_boards(members)
+  slots = SlotTable.new(machines, 3)
+  match slots.choose(connection) {
+    some(machine) => expect machines.has(machine) and machine.weight > 0
+    none => expect machines.all(machine => machine.weight == 0)
+  }
+}
+
+test "connections from one client's ports are spread by weight" {
+  slots = SlotTable.new(cluster([("zero", 1), ("rock", 9)]), 1009)
+  ports = List.filled_by(10_000, i => 40_000 + i)
+  on_zero = ports.count(number => slots.choose("client:{number}")?.name == "zero")
+  expect 910 <= on_zero <= 1090  // That's three standard deviations.
+}
+
+test "a size that isn't a prime below 2^31 is refused" {
+  size = each(Int.min_value(), -7, 0, 1, 9, 65_536, 2_147_483_659, Int.max_value())
+  expect SlotTable.new(cluster([("pi", 1)]), size) fails InvalidSize { .. }
+}
+
+test "a name that's listed twice is refused" {
+  machines = cluster([("pi", 1), ("rock", 2), ("pi", each(0, 1, 3))])
+  expect SlotTable.new(machines, 7) fails DuplicateName { name: "pi" }
+}
+
+expect "{InvalidSize { size: 9 }}" == "a table's size must be a prime below 2^31, and 9 isn't"
+expect "{DuplicateName { name: "pi" }}" == "two machines are named pi"

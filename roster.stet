@@ -1,0 +1,33 @@
+// The machines of a cluster, in an order that doesn't depend on how they were listed.
+
+// The name identifies a machine from one table to the next. A machine with a weight of 0 is
+// draining: it keeps its open connections, and gets no new ones.
+pub data Machine { name: Text, weight: u32 }
+
+pub data DuplicateName { name: Text }
+
+DuplicateName is Shown {
+  fn text(self) -> Text { "two machines are named {@name}" }
+}
+
+// Returns the machines sorted by name. A name that's listed twice is refused, since keeping just
+// one of its weights would make the order of the list matter.
+pub fn in_name_order(machines: [Machine]) -> List<Machine> fails DuplicateName {
+  tested claim succeeds == machines.all_distinct(machine => machine.name)
+  tested claim if succeeds {
+    is_permutation(result, machines) and is_in_name_order(result)
+  }
+
+  sorted = machines.sorted_by(machine => machine.name[..])
+  for i in 1..sorted.size {
+    if sorted[i - 1].name == sorted[i].name { fail DuplicateName { name: sorted[i].name } }
+  }
+
+  sorted
+}
+
+pub spec fn is_in_name_order(machines: [Machine]) -> Bool {
+  every i in 0..machines.size {
+    every j in 0..i { machines[j].name < machines[i].name }
+  }
+}
