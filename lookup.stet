@@ -59,11 +59,39 @@ pub fn SlotTable.slot_of(self, connection: [u8]) -> Int {
 pub fn SlotTable.owner(self, slot: Int) -> read Machine? {
   require 0 <= slot < @size
 
-  if @owners.is_empty() { none } else { @machines[@owners[slot]] }
+  @machines[try @owner_position(slot)]
+}
+
+// Returns the position in `machines` of a slot's owner.
+internal fn SlotTable.owner_position(self, slot: Int) -> Int? {
+  if @owners.is_empty() { none } else { Int(@owners[slot]) }
 }
 
 // Returns how many slots the named machine has, by looking at every slot.
 pub fn SlotTable.slot_count(self, name: Str) -> Int {
-  position = @machines.find_where(machine => machine.name == name) else return 0
+  position = roster.position(@machines, name) else return 0
   @owners.count(owner => owner == position)
+}
+
+// Returns the slots that have a different owner in `next`, in ascending order.
+pub fn SlotTable.moved_slots(self, next: SlotTable) -> List<Int> {
+  require next.size == @size
+
+  tested claim result
+    == range_list(0, @size).filter(slot => @owner(slot)?.name != next.owner(slot)?.name)
+
+  // Names are matched once for each machine, so that each slot only compares numbers.
+  new_positions = roster.positions_in(@machines, next.machines)
+  var moved = List<Int>()
+  for slot in 0..@size {
+    is_moved = match (@owner_position(slot), next.owner_position(slot)) {
+      (some(before), some(after)) => new_positions[before] != after
+      (none, none) => false
+      else => true
+    }
+
+    if is_moved { moved.push(slot) }
+  }
+
+  moved
 }

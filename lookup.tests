@@ -65,3 +65,29 @@ test "a name that's listed twice is refused" {
 
 expect "{InvalidSize { size: 9 }}" == "a table's size must be a prime below 2^31, and 9 isn't"
 expect "{DuplicateName { name: "pi" }}" == "two machines are named pi"
+
+test "the moved slots are those whose owner has another name" (
+  first: List<(Board, u32)>,
+  second: List<(Board, u32)>,
+) {
+  before = SlotTable.new(clusters.of_boards(first), 13)
+  after = SlotTable.new(clusters.of_boards(second), 13)
+  (was, now) = (owner_names(before), owner_names(after))
+  expect before.moved_slots(after)
+    == List.filled_by(13, slot => slot).filter(slot => was[slot] != now[slot])
+}
+
+test "nothing moves when weights are scaled, or a drained machine is removed" {
+  before = SlotTable.new(cluster([("banana", 0), ("pi", 2), ("rock", 3)]), 101)
+  after = SlotTable.new(cluster([("pi", 20), ("rock", 30)]), 101)
+  expect before.moved_slots(after).is_empty()
+}
+
+test "unplugging a machine moves its own slots, and under 2% of the table besides" {
+  weights: List<u32> = [1, 1, 1, 2, 2, 4, 4, 8, 16, 16]
+  var machines = List.filled_by(weights.size, i => Machine { name: "board{i}", weight: weights[i] })
+  before = SlotTable.new(machines, 5003)
+  unplugged = machines.remove(each(0, 5, 9))
+  moved = before.moved_slots(SlotTable.new(machines, 5003))
+  expect 0 <= moved.size - before.slot_count(unplugged.name) < 100
+}

@@ -31,3 +31,14 @@ pub spec fn is_in_name_order(machines: [Machine]) -> Bool {
     every j in 0..i { machines[j].name < machines[i].name }
   }
 }
+
+// Finds a machine in a list that's in name order.
+pub fn position(machines: [Machine], name: Str) -> Int? {
+  at = machines.partition_point(machine => machine.name < name)
+  if machines.get(at)?.name == name { at } else { none }
+}
+
+// Returns where each of `machines` is in `others`, which is in name order.
+pub fn positions_in(machines: [Machine], others: [Machine]) -> List<Int?> {
+  machines.map(machine => position(others, machine.name))
+}
