@@ -33,6 +33,11 @@ pub fn SlotTable.new(machines: [Machine], size: Int = default_size) -> SlotTable
   build(roster.in_name_order(machines), slots)
 }
 
+// Returns a table of the same size for other machines.
+pub fn SlotTable.with_machines(self, machines: [Machine]) -> SlotTable fails DuplicateName {
+  build(roster.in_name_order(machines), @size)
+}
+
 fn build(take machines: List<Machine>, size: SlotCount) -> SlotTable {
   weights = machines.map(machine => machine.weight)
   if weights.all(weight => weight == 0) { return SlotTable { size, machines, owners: [] } }

@@ -2,6 +2,7 @@
 
 pub module
 
+import ./balancer
 import ./lookup
 import ./roster
 import ./shares
@@ -10,6 +11,8 @@ pub type SlotCount = shares.SlotCount
 
 pub type Machine = roster.Machine
 pub type SlotTable = lookup.SlotTable
+pub type Balancer = balancer.Balancer
+pub type Change = balancer.Change
 
 pub type DuplicateName = roster.DuplicateName
 pub type InvalidSize = lookup.InvalidSize
