@@ -1,4 +1,4 @@
-import ./clusters { cluster }
+import ./clusters { Board, cluster }
 
 const pair = cluster([("pi", 1), ("rock", 2)])
 const trio = cluster([("pi", 1), ("rock", 2), ("odroid", 3)])
@@ -71,4 +71,65 @@ test "an update that's refused changes nothing" {
   _ = balancer.update_with_all_open(trio)
   expect balancer.update(pair + pair, []) fails DuplicateName { name: "pi" }
   expect balancer.slots == SlotTable.new(trio, 31) and routes(balancer) == before
+}
+
+type Client = u8 where it < 8
+type Weight = u32 where it < 4
+type Step = connect(Client) | close(Client) | vanish(Client) | update(List<(Board, Weight)>)
+
+// The model remembers the machine of every open connection. A client that vanishes has ended
+// without a call of `close`, so the balancer only finds out at the next update.
+test "it routes as if it tracked every connection" (steps: List<Step>) {
+  var balancer = Balancer.new(trio, 5), slots = SlotTable.new(trio, 5)
+  var homes = Map<List<u8>, Text>(), vanished = Set<List<u8>>()
+  for step in steps {
+    match step {
+      :connect(client) => {
+        vanished.swap_remove([client])
+        if slots.choose([client]) is some(machine) {
+          _ = homes.get_or_insert([client], machine.name)
+        }
+      }
+      :close(client) => {
+        balancer.close([client])
+        homes.swap_remove([client])
+      }
+      :vanish(client) => vanished.add([client])
+      :update(members) => {
+        machines = clusters.of_boards(members.map(((board, weight)) => (board, u32(weight))))
+        homes.retain((connection, _) => not vanished.has(connection))
+        open = homes.keys()
+        change = balancer.update(machines, open.map(connection => connection[..]))
+
+        expect change.previous == slots
+        slots = SlotTable.new(machines, 5)
+        expect change.moved_slots == change.previous.moved_slots(slots)
+        expect change.stranded
+          == open.filter(connection => machines.all(machine => machine.name != homes[connection]))
+        for connection in change.stranded {
+          homes.swap_remove(connection)
+          if slots.choose(connection) is some(machine) { homes[connection] = machine.name }
+        }
+      }
+    }
+
+    expect balancer.slots == slots
+    expect_homes(balancer, homes)
+  }
+}
+
+fn expect_homes(balancer: Balancer, homes: Map<List<u8>, Text>) {
+  for client in 0..8 {
+    connection: List<u8> = [u8(client)]
+    match homes.get(connection) {
+      some(home) => expect balancer.route(connection)?.name == home
+      none => expect balancer.route(connection) == balancer.slots.choose(connection)
+    }
+  }
+
+  displaced = homes.filter((connection, home) => balancer.slots.choose(connection)?.name != home)
+  expect balancer.pin_count() == displaced.size
+  for board in Board.all {
+    expect balancer.pinned_to(board.name) == displaced.count((_, home) => home == board.name)
+  }
 }
