@@ -30,15 +30,22 @@ pub fn Preference.of(name: Str, size: SlotCount) -> Preference {
 
 // Takes the most preferred slot that's still free, and returns it.
 fn Preference.take_slot(edit self, edit taken: [Bool]) -> Int {
+  require @next < taken.size, @stride < taken.size
+
+  stride = @stride
   var slot: Int = @next
-  while taken[slot] { slot = step(slot, @stride, taken.size) }
+  while taken[slot] { slot = step(slot, stride, taken.size) }
   taken[slot] = true
-  @next = step(slot, @stride, taken.size)
+  @next = step(slot, stride, taken.size)
   slot
 }
 
 // This is (slot + stride) % size, without a division in the innermost loop.
-fn step(slot: Int, stride: Int, size: Int) -> Int {
+fn step(slot: Int, stride: Int, size: Size) -> Int {
+  require 0 <= slot < size, 0 <= stride < size
+
+  claim 0 <= result < size
+
   wraps_at = size - stride
   if slot >= wraps_at { slot - wraps_at } else { slot + stride }
 }
