@@ -1,5 +1,7 @@
 // Divides a whole number of slots in proportion to weights, by the largest remainder method.
 
+part proofs/shares
+
 // The limit keeps a number of slots times a weight within an Int.
 pub const max_slots = (1 << 31) - 1
 
@@ -16,16 +18,36 @@ pub fn apportion(slots: SlotCount, weights: [u32]) -> List<Int> {
   require weights.any(weight => weight > 0)
 
   claim result.size == weights.size
-  tested claim result.sum() == slots
-  tested claim every i, weight in weights { is_fair(result[i], slots, weight, weights.sum()) }
+  claim result.sum() == slots
+  claim every i, weight in weights { is_fair(result[i], slots, weight, weights.sum()) }
 
   total = weights.sum(weight => Int(weight))
   var quotas = weights.map(weight => slots * weight / total)
   remainders = weights.map(weight => slots * weight % total)
   spare = slots - quotas.sum()
 
+  spec floors = quotas
+  proof remainders_add_up(slots, weights, total, floors, remainders)
+
   var neediest = List.filled_by(weights.size, i => i)
+  spec positions = neediest
   neediest.sort_by_int(i => -remainders[i])
-  for i in neediest[..spare] { quotas[i] += 1 }
+  proof sum_by_position(remainders, positions)
+  proof permutation_sum(neediest, positions, i => remainders.get(i) else 0)
+  proof permutation_distinct(neediest, positions, i => i)
+  proof neediest_were_rounded_down(remainders, neediest, total, spare)
+  for rank, i in neediest[..spare] {
+    invariant quotas.size == weights.size and quotas.sum() == slots - spare + rank
+    invariant every later in rank..neediest.size {
+      quotas[neediest[later]] == floors[neediest[later]]
+    }
+
+    invariant every j, quota in quotas {
+      quota == floors[j] or (quota == floors[j] + 1 and remainders[j] > 0)
+    }
+
+    quotas[i] += 1
+  }
+
   quotas
 }
