@@ -4,6 +4,8 @@ import xxh
 
 import ./shares { SlotCount }
 
+part proofs/turns
+
 pub fn is_prime(number: SlotCount) -> Bool {
   claim if result { number >= 2 }
 
@@ -31,6 +33,9 @@ pub fn Preference.of(name: Str, size: SlotCount) -> Preference {
 // Takes the most preferred slot that's still free, and returns it.
 fn Preference.take_slot(edit self, edit taken: [Bool]) -> Int {
   require @next < taken.size, @stride < taken.size
+
+  claim 0 <= result < taken.size and not (old taken)[result]
+  claim taken == (old taken).with_item_at(result, true)
 
   stride = @stride
   var slot: Int = @next
@@ -62,24 +67,44 @@ pub fn fill(size: SlotCount, quotas: [Int], take preferences: List<Preference>) 
   require quotas.all(quota => quota >= 0), quotas.sum() == size
 
   claim result.size == size
-  tested claim every owner in result { owner < quotas.size }
-  tested claim every machine, quota in quotas { result.count(owner => owner == machine) == quota }
+  claim every owner in result { owner < quotas.size }
+  claim every machine, quota in quotas { result.count(owner => owner == machine) == quota }
 
   var owners = List.filled(size, u32(0)), taken = List.filled(size, false)
   var held = List.filled(quotas.size, 0)
+  proof empty_tally(held, owners, taken)
 
   // Machines with no quota are left out, so that they cost no time and don't affect the others.
   takers = List.filled_by(quotas.size, machine => machine).filter(machine => quotas[machine] > 0)
   rounds = size.ceil_div(takers.size)
+  prove every machine, quota in quotas { quota == 0 or takers.has(machine) }
   for round in 0..rounds {
-    for machine in takers {
+    invariant is_tally(held, owners, taken) and held.size == quotas.size and owners.size == size
+    invariant every i, quota in quotas { 0 <= held[i] <= quota }
+    invariant round < rounds or every taker in takers { held[taker] == quotas[taker] }
+
+    for turn, machine in takers {
+      invariant is_tally(held, owners, taken) and held.size == quotas.size and owners.size == size
+      invariant every i, quota in quotas { 0 <= held[i] <= quota }
+      invariant round + 1 < rounds or every taker in takers[..turn] { held[taker] == quotas[taker] }
+
       while held[machine] * rounds < quotas[machine] * (round + 1) {
+        invariant is_tally(held, owners, taken) and held.size == quotas.size and owners.size == size
+        invariant every i, quota in quotas { 0 <= held[i] <= quota }
+        invariant round + 1 < rounds
+          or every taker in takers[..turn] { held[taker] == quotas[taker] }
+
+        spec was_taken = taken
         slot = preferences[machine].take_slot(edit taken)
-        owners[slot] = u32(machine)
+        owner = u32(machine)
+        proof taking_keeps_tally(held, owners, was_taken, slot, owner)
+        owners[slot] = owner
         held[machine] += 1
       }
     }
   }
 
+  prove held == quotas
+  proof full_tally(held, owners, taken)
   owners
 }
