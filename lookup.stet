@@ -15,8 +15,21 @@ pub type SlotTable {
   pub readonly machines: List<Machine>,
   owners: List<u32>,
 }
+  claim @size >= 2 and roster.is_in_name_order(@machines)
+  claim @owners.size == if @machines.any(machine => machine.weight > 0) { @size } else { 0 }
+  claim every owner in @owners { owner < @machines.size and @machines[owner].weight > 0 }
+  claim @owners.is_empty() or every position, machine in @machines {
+    shares.is_fair(
+      @owners.count(owner => owner == position),
+      @size,
+      machine.weight,
+      total_weight(@machines),
+    )
+  }
 
 pub SlotTable is Equal
+
+pub spec fn total_weight(machines: [Machine]) -> Int { machines.sum(machine => machine.weight) }
 
 pub data InvalidSize { size: Int }
 
@@ -28,6 +41,14 @@ InvalidSize is Shown {
 
 pub fn SlotTable.new(machines: [Machine], size: Int = default_size) -> SlotTable
     fails InvalidSize | DuplicateName {
+  claim succeeds
+    == (0 <= size <= shares.max_slots
+      and turns.is_prime(size)
+      and machines.all_distinct(machine => machine.name))
+  claim if succeeds {
+    result.size == size and is_permutation(result.machines, machines)
+  }
+
   slots = SlotCount.of(size) else fail InvalidSize { size }
   if not turns.is_prime(slots) { fail InvalidSize { size } }
   build(roster.in_name_order(machines), slots)
@@ -35,10 +56,19 @@ pub fn SlotTable.new(machines: [Machine], size: Int = default_size) -> SlotTable
 
 // Returns a table of the same size for other machines.
 pub fn SlotTable.with_machines(self, machines: [Machine]) -> SlotTable fails DuplicateName {
+  claim succeeds == machines.all_distinct(machine => machine.name)
+  claim if succeeds {
+    result.size == @size and is_permutation(result.machines, machines)
+  }
+
   build(roster.in_name_order(machines), @size)
 }
 
 fn build(take machines: List<Machine>, size: SlotCount) -> SlotTable {
+  proved require size >= 2, roster.is_in_name_order(machines)
+
+  claim result.size == size and result.machines == old machines
+
   weights = machines.map(machine => machine.weight)
   if weights.all(weight => weight == 0) { return SlotTable { size, machines, owners: [] } }
 
@@ -56,6 +86,8 @@ pub fn SlotTable.choose(self, connection: [u8]) -> read Machine? { @owner(@slot_
 
 // Returns a connection's slot, which is the same in every table of this size.
 pub fn SlotTable.slot_of(self, connection: [u8]) -> Int {
+  claim 0 <= result < @size
+
   // Scaling the hash spreads connections as evenly as a remainder would, with no division.
   Int(xxh.xxh64(connection).mul_high(u64(@size)))
 }
@@ -82,21 +114,27 @@ pub fn SlotTable.slot_count(self, name: Str) -> Int {
 pub fn SlotTable.moved_slots(self, next: SlotTable) -> List<Int> {
   require next.size == @size
 
-  tested claim result
-    == range_list(0, @size).filter(slot => @owner(slot)?.name != next.owner(slot)?.name)
+  claim result == range_list(0, @size).filter(slot => @changes_hands(slot, next))
 
   // Names are matched once for each machine, so that each slot only compares numbers.
   new_positions = roster.positions_in(@machines, next.machines)
   var moved = List<Int>()
   for slot in 0..@size {
+    invariant moved == range_list(0, slot).filter(earlier => @changes_hands(earlier, next))
+
     is_moved = match (@owner_position(slot), next.owner_position(slot)) {
       (some(before), some(after)) => new_positions[before] != after
       (none, none) => false
       else => true
     }
 
+    prove is_moved == @changes_hands(slot, next)
     if is_moved { moved.push(slot) }
   }
 
   moved
+}
+
+pub spec fn SlotTable.changes_hands(self, slot: Int, next: SlotTable) -> Bool {
+  0 <= slot < min(@size, next.size) and @owner(slot)?.name != next.owner(slot)?.name
 }

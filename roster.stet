@@ -13,8 +13,8 @@ DuplicateName is Shown {
 // Returns the machines sorted by name. A name that's listed twice is refused, since keeping just
 // one of its weights would make the order of the list matter.
 pub fn in_name_order(machines: [Machine]) -> List<Machine> fails DuplicateName {
-  tested claim succeeds == machines.all_distinct(machine => machine.name)
-  tested claim if succeeds {
+  claim succeeds == machines.all_distinct(machine => machine.name)
+  claim if succeeds {
     is_permutation(result, machines) and is_in_name_order(result)
   }
 
@@ -34,11 +34,28 @@ pub spec fn is_in_name_order(machines: [Machine]) -> Bool {
 
 // Finds a machine in a list that's in name order.
 pub fn position(machines: [Machine], name: Str) -> Int? {
+  proved require is_in_name_order(machines)
+
+  claim is_position(result, machines, name)
+
   at = machines.partition_point(machine => machine.name < name)
   if machines.get(at)?.name == name { at } else { none }
 }
 
 // Returns where each of `machines` is in `others`, which is in name order.
 pub fn positions_in(machines: [Machine], others: [Machine]) -> List<Int?> {
+  proved require is_in_name_order(others)
+
+  claim result.size == machines.size
+  claim every i, machine in machines { is_position(result[i], others, machine.name) }
+
   machines.map(machine => position(others, machine.name))
+}
+
+// Whether `found` is where the named machine is, or is none if it's not there.
+pub spec fn is_position(found: Int?, machines: [Machine], name: Str) -> Bool {
+  match found {
+    some(at) => 0 <= at < machines.size and machines[at].name == name
+    none => every machine in machines { machine.name != name }
+  }
 }
