@@ -13,6 +13,11 @@ pub type Balancer {
   // hashing it a second time to search `pins`.
   pinned_slots: BitSet = BitSet.new(),
 }
+  claim every connection, position in @pins {
+    0 <= position < @slots.machines.size
+      and @pinned_slots.has(@slots.slot_of(connection))
+      and @slots.owner_position(@slots.slot_of(connection)) != position
+  }
 
 // What an update did.
 pub data Change {
@@ -26,12 +31,22 @@ pub data Change {
 
 pub fn Balancer.new(machines: [Machine], size: Int = lookup.default_size) -> Balancer
     fails InvalidSize | DuplicateName {
+  claim if succeeds {
+    result.slots == SlotTable.new(machines, size) and result.pin_count() == 0
+  }
+
   Balancer { slots: SlotTable.new(machines, size) }
 }
 
 // Returns the machine for a new or an open connection. It's none only if the connection isn't
 // pinned and no machine has a weight.
 pub fn Balancer.route(self, connection: [u8]) -> read Machine? {
+  claim if result is some(machine) { @slots.machines.has(machine) }
+  claim if result is none { @slots.machines.all(machine => machine.weight == 0) }
+  claim @pins.has(connection) == (result != @slots.choose(connection))
+  claim never panics
+  claim never allocates
+
   @slots.machines[try @machine_position(connection, @slots.slot_of(connection))]
 }
 
@@ -43,9 +58,33 @@ fn Balancer.machine_position(self, connection: [u8], slot: Int) -> Int? {
 // Changes to a new list of the machines that are available. `open` has to list every connection
 // that's still open, since one that's left out counts as ended, and may move.
 pub fn Balancer.update(edit self, machines: [Machine], open: [[u8]]) -> Change fails DuplicateName {
+  claim succeeds == machines.all_distinct(machine => machine.name)
+  claim if fails { identical(self, old self) }
+  claim if succeeds { @slots == (old @slots).with_machines(machines) }
+  claim if succeeds { is_permutation(@slots.machines, machines) }
+  claim if succeeds {
+    every connection in open { @carries_over(connection, old self) }
+  }
+
+  claim if succeeds {
+    every pinned, _ in @pins { open.has(pinned) }
+  }
+
+  claim if succeeds {
+    result.previous == old @slots
+      and result.moved_slots == (old @slots).moved_slots(@slots)
+      and result.stranded == open.filter(connection => (old self).loses_machine(connection, @slots))
+  }
+
   var next = Balancer { slots: @slots.with_machines(machines) }, stranded = List<List<u8>>()
   new_positions = roster.positions_in(@slots.machines, next.slots.machines)
-  for connection in open {
+  spec new_slots = next.slots
+  for done, connection in open {
+    invariant next.slots == new_slots
+    invariant every earlier in open[..done] { next.carries_over(earlier, self) }
+    invariant every pinned, _ in next.pins { open[..done].has(pinned) }
+    invariant stranded == open[..done].filter(earlier => @loses_machine(earlier, new_slots))
+
     slot = @slots.slot_of(connection)
     old_position = @machine_position(connection, slot) else continue
     match new_positions[old_position] {
@@ -60,6 +99,8 @@ pub fn Balancer.update(edit self, machines: [Machine], open: [[u8]]) -> Change f
 
 // Keeps a connection on the machine at this position, with a pin only if it needs one.
 fn Balancer.keep(edit self, connection: [u8], slot: Int, position: Int) {
+  proved require slot == @slots.slot_of(connection), 0 <= position < @slots.machines.size
+
   if @slots.owner_position(slot) == position { return }
   @pins.set(connection, position)
   @pinned_slots.add(slot)
@@ -76,4 +117,18 @@ pub fn Balancer.pin_count(self) -> Int { @pins.size }
 pub fn Balancer.pinned_to(self, name: Str) -> Int {
   position = roster.position(@slots.machines, name) else return 0
   @pins.count((_, pinned) => pinned == position)
+}
+
+// Whether a connection has a machine, and no machine in `next` has that name.
+pub spec fn Balancer.loses_machine(self, connection: [u8], next: SlotTable) -> Bool {
+  @route(connection) is some(home) and next.machines.all(machine => machine.name != home.name)
+}
+
+// Whether a connection is on the machine that it had before, or follows the table if it can't be.
+pub spec fn Balancer.carries_over(self, connection: [u8], before: Balancer) -> Bool {
+  if before.route(connection) is some(home) and not before.loses_machine(connection, @slots) {
+    @route(connection)?.name == home.name
+  } else {
+    @route(connection) == @slots.choose(connection)
+  }
 }

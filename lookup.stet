@@ -15,7 +15,7 @@ pub type SlotTable {
   pub readonly machines: List<Machine>,
   owners: List<u32>,
 }
-  claim @size >= 2 and roster.is_in_name_order(@machines)
+  claim turns.is_prime(@size) and roster.is_in_name_order(@machines)
   claim @owners.size == if @machines.any(machine => machine.weight > 0) { @size } else { 0 }
   claim every owner in @owners { owner < @machines.size and @machines[owner].weight > 0 }
   claim @owners.is_empty() or every position, machine in @machines {
@@ -65,7 +65,7 @@ pub fn SlotTable.with_machines(self, machines: [Machine]) -> SlotTable fails Dup
 }
 
 fn build(take machines: List<Machine>, size: SlotCount) -> SlotTable {
-  proved require size >= 2, roster.is_in_name_order(machines)
+  proved require turns.is_prime(size), roster.is_in_name_order(machines)
 
   claim result.size == size and result.machines == old machines
 

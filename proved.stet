@@ -1,4 +1,5 @@
 // The rules that compare several calls. This file is only here for its proofs.
+import ./balancer { Balancer }
 import ./lookup { SlotTable, total_weight }
 import ./roster { Machine }
 import ./shares { is_fair }
@@ -22,4 +23,43 @@ pub proof fn every_machine_gets_its_share(slots: SlotTable, machine: Machine) {
   spec count = range_list(0, slots.size).count(slot => slots.owner(slot) == machine)
   claim slots.slot_count(machine.name) == count
   claim is_fair(count, slots.size, machine.weight, total_weight(slots.machines))
+}
+
+pub data Update { machines: List<Machine>, open: List<List<u8>> }
+pub type Event = update(Update) | close(List<u8>)
+
+// An open connection stays with its machine through any series of events, so long as none of them
+// ends the connection or takes the machine away.
+pub fn stays_with_its_machine(
+  edit balancer: Balancer,
+  connection: [u8],
+  home: Str,
+  events: [Event],
+) {
+  proved require balancer.route(connection)?.name == home
+  proved require every event in events {
+    match event {
+      :update(update) =>
+        update.open.has(connection) and update.machines.any(machine => machine.name == home)
+      :close(other) => other != connection
+    }
+  }
+
+  claim balancer.route(connection)?.name == home
+
+  for event in events {
+    invariant balancer.route(connection)?.name == home
+
+    match event {
+      :update(update) => {
+        open = update.open.map(each => each[..])
+        spec before = balancer
+        prove open.has(connection)
+        _ = balancer.update(update.machines, open) catch _ { continue }
+        prove balancer.slots.machines.any(machine => machine.name == home)
+        prove balancer.carries_over(connection, before)
+      }
+      :close(other) => balancer.close(other)
+    }
+  }
 }
