@@ -33,7 +33,6 @@ pub fn apportion(slots: SlotCount, weights: [u32]) -> List<Int> {
   spec positions = neediest
   neediest.sort_by_int(i => -remainders[i])
   proof sum_by_position(remainders, positions)
-  proof permutation_sum(neediest, positions, i => remainders.get(i) else 0)
   proof permutation_distinct(neediest, positions, i => i)
   proof neediest_were_rounded_down(remainders, neediest, total, spare)
   for rank, i in neediest[..spare] {

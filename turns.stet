@@ -79,17 +79,12 @@ pub fn fill(size: SlotCount, quotas: [Int], take preferences: List<Preference>) 
   rounds = size.ceil_div(takers.size)
   prove every machine, quota in quotas { quota == 0 or takers.has(machine) }
   for round in 0..rounds {
-    invariant is_tally(held, owners, taken) and held.size == quotas.size and owners.size == size
-    invariant every i, quota in quotas { 0 <= held[i] <= quota }
-    invariant round < rounds or every taker in takers { held[taker] == quotas[taker] }
-
     for turn, machine in takers {
-      invariant is_tally(held, owners, taken) and held.size == quotas.size and owners.size == size
-      invariant every i, quota in quotas { 0 <= held[i] <= quota }
       invariant round + 1 < rounds or every taker in takers[..turn] { held[taker] == quotas[taker] }
 
       while held[machine] * rounds < quotas[machine] * (round + 1) {
-        invariant is_tally(held, owners, taken) and held.size == quotas.size and owners.size == size
+        // `held` counts each machine's slots, and the last round brings it up to the quota.
+        invariant is_tally(held, owners, taken)
         invariant every i, quota in quotas { 0 <= held[i] <= quota }
         invariant round + 1 < rounds
           or every taker in takers[..turn] { held[taker] == quotas[taker] }

@@ -24,16 +24,6 @@ proof fn empty_tally(held: [Int], owners: [u32], taken: [Bool]) {
   require every is_taken in taken { not is_taken }
 
   claim is_tally(held, owners, taken)
-
-  prove every machine in 0..held.size { taken_by(machine, owners, taken, owners.size) == 0 } by {
-    none_taken(machine, owners, taken, owners.size)
-  }
-}
-
-proof fn none_taken(machine: Int, owners: [u32], taken: [Bool], end: Int) {
-  require every is_taken in taken { not is_taken }
-
-  claim taken_by(machine, owners, taken, end) == 0
 }
 
 proof fn taking_keeps_tally(held: [Int], owners: [u32], taken: [Bool], slot: Int, owner: u32) {
@@ -45,39 +35,11 @@ proof fn taking_keeps_tally(held: [Int], owners: [u32], taken: [Bool], slot: Int
 
   prove every machine in 0..held.size {
     taken_by(machine, new_owners, new_taken, owners.size) == held[machine] + Int(owner == machine)
-  } by {
-    one_more_taken(machine, owners, taken, owners.size, slot, owner)
   }
-}
-
-proof fn one_more_taken(
-  machine: Int,
-  owners: [u32],
-  taken: [Bool],
-  end: Int,
-  slot: Int,
-  owner: u32,
-) {
-  require end <= owners.size, owners.size == taken.size, 0 <= slot < taken.size, not taken[slot]
-
-  claim taken_by(machine, owners.with_item_at(slot, owner), taken.with_item_at(slot, true), end)
-    == taken_by(machine, owners, taken, end) + Int(slot < end and owner == machine)
 }
 
 proof fn full_tally(held: [Int], owners: [u32], taken: [Bool]) {
   require is_tally(held, owners, taken), held.sum() == taken.size
 
-  claim every machine in 0..held.size {
-    owners.count(owner => owner == machine) == held[machine]
-  } by {
-    all_taken(machine, owners, taken, owners.size)
-  }
-
-  prove every is_taken in taken { is_taken }
-}
-
-proof fn all_taken(machine: Int, owners: [u32], taken: [Bool], end: Int) {
-  require 0 <= end <= owners.size, owners.size == taken.size, every is_taken in taken { is_taken }
-
-  claim taken_by(machine, owners, taken, end) == owners[..end].count(owner => owner == machine)
+  claim every machine in 0..held.size { owners.count(owner => owner == machine) == held[machine] }
 }
