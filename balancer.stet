@@ -29,8 +29,10 @@ pub data Change {
   stranded: List<List<u8>>,
 }
 
+// Starts with the table that SlotTable.new builds, and with nothing pinned.
 pub fn Balancer.new(machines: [Machine], size: Int = lookup.default_size) -> Balancer
     fails InvalidSize | DuplicateName {
+  claim succeeds == lookup.can_build(machines, size)
   claim if succeeds {
     result.slots == SlotTable.new(machines, size) and result.pin_count() == 0
   }
@@ -107,7 +109,14 @@ fn Balancer.keep(edit self, connection: [u8], slot: Int, position: Int) {
 }
 
 // Forgets a connection that has ended. It's harmless to call this for one that wasn't pinned.
-pub fn Balancer.close(edit self, connection: [u8]) { @pins.swap_remove(connection) }
+pub fn Balancer.close(edit self, connection: [u8]) {
+  claim @slots == old @slots and @route(connection) == @slots.choose(connection)
+  claim every other: List<u8> {
+    other == connection or @route(other) == (old self).route(other)
+  }
+
+  @pins.swap_remove(connection)
+}
 
 // Returns the number of connections in the side table.
 pub fn Balancer.pin_count(self) -> Int { @pins.size }

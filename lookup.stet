@@ -29,8 +29,6 @@ pub type SlotTable {
 
 pub SlotTable is Equal
 
-pub spec fn total_weight(machines: [Machine]) -> Int { machines.sum(machine => machine.weight) }
-
 pub data InvalidSize { size: Int }
 
 InvalidSize is Shown {
@@ -39,12 +37,11 @@ InvalidSize is Shown {
   }
 }
 
+// Builds the table for these machines, which may be listed in any order. The size has to be prime.
+// For close shares, choose one that gives the lightest machine 100 slots or more.
 pub fn SlotTable.new(machines: [Machine], size: Int = default_size) -> SlotTable
     fails InvalidSize | DuplicateName {
-  claim succeeds
-    == (0 <= size <= shares.max_slots
-      and turns.is_prime(size)
-      and machines.all_distinct(machine => machine.name))
+  claim succeeds == can_build(machines, size)
   claim if succeeds {
     result.size == size and is_permutation(result.machines, machines)
   }
@@ -82,7 +79,14 @@ fn build(take machines: List<Machine>, size: SlotCount) -> SlotTable {
 
 // Returns the machine for a new connection, or none if no machine has a weight. A connection is any
 // bytes that identify it, such as its addresses and ports.
-pub fn SlotTable.choose(self, connection: [u8]) -> read Machine? { @owner(@slot_of(connection)) }
+pub fn SlotTable.choose(self, connection: [u8]) -> read Machine? {
+  claim (result is none) == @machines.all(machine => machine.weight == 0)
+  claim if result is some(machine) { @machines.has(machine) and machine.weight > 0 }
+  claim never panics
+  claim never allocates
+
+  @owner(@slot_of(connection))
+}
 
 // Returns a connection's slot, which is the same in every table of this size.
 pub fn SlotTable.slot_of(self, connection: [u8]) -> Int {
@@ -133,6 +137,16 @@ pub fn SlotTable.moved_slots(self, next: SlotTable) -> List<Int> {
   }
 
   moved
+}
+
+// The claims above are written in these terms.
+
+pub spec fn total_weight(machines: [Machine]) -> Int { machines.sum(machine => machine.weight) }
+
+pub spec fn can_build(machines: [Machine], size: Int) -> Bool {
+  0 <= size <= shares.max_slots
+    and turns.is_prime(size)
+    and machines.all_distinct(machine => machine.name)
 }
 
 pub spec fn SlotTable.changes_hands(self, slot: Int, next: SlotTable) -> Bool {

@@ -17,6 +17,15 @@ pub proof fn order_never_matters(listed: [Machine], shuffled: [Machine], size: I
   }
 }
 
+// So the order doesn't matter in an update either, and nor does the table that it replaces.
+pub proof fn history_never_matters(earlier: SlotTable, machines: [Machine]) {
+  claim if earlier.with_machines(machines) returns updated
+      and SlotTable.new(machines, earlier.size) returns fresh {
+    identical(updated, fresh)
+  }
+}
+
+// This restates SlotTable's claim about shares in terms of the methods that a user calls.
 pub proof fn every_machine_gets_its_share(slots: SlotTable, machine: Machine) {
   require slots.machines.has(machine), total_weight(slots.machines) > 0
 
@@ -52,7 +61,7 @@ pub fn stays_with_its_machine(
 
     match event {
       :update(update) => {
-        open = update.open.map(each => each[..])
+        open = update.open.map(listed => listed[..])
         spec before = balancer
         prove open.has(connection)
         _ = balancer.update(update.machines, open) catch _ { continue }
