@@ -7,10 +7,15 @@ import ./shares { SlotCount }
 part proofs/turns
 
 pub fn is_prime(number: SlotCount) -> Bool {
-  claim if result { number >= 2 }
+  claim result == (number >= 2 and every divisor in 2..number { number % divisor != 0 })
 
-  for divisor in 2..=number.isqrt() {
+  root = number.isqrt()
+  for divisor in 2..root + 1 {
     if number % divisor == 0 { return false }
+  }
+
+  prove every divisor in 2..number { number % divisor != 0 } by {
+    divisors_pair_up(number, root, divisor)
   }
 
   number >= 2

@@ -1,4 +1,5 @@
-// Why a machine ends up with as many slots as it took: no slot is taken twice, and none is left.
+// Lemmas for turns.stet. Most say why a machine ends up with as many slots as it took: no slot is
+// taken twice, and none is left.
 
 part of turns
 
@@ -42,4 +43,14 @@ proof fn full_tally(held: [Int], owners: [u32], taken: [Bool]) {
   require is_tally(held, owners, taken), held.sum() == taken.size
 
   claim every machine in 0..held.size { owners.count(owner => owner == machine) == held[machine] }
+}
+
+// A divisor above the square root has a partner that isn't above it.
+proof fn divisors_pair_up(number: Int, root: Int, divisor: Int) {
+  require 2 <= divisor < number, root >= 0, number < (root + 1) * (root + 1)
+
+  spec partner = number / divisor
+  claim if number % divisor == 0 and divisor > root {
+    2 <= partner <= root and number % partner == 0
+  }
 }
