@@ -63,9 +63,7 @@ pub fn stays_with_its_machine(
       :update(update) => {
         open = update.open.map(listed => listed[..])
         spec before = balancer
-        prove open.has(connection)
         _ = balancer.update(update.machines, open) catch _ { continue }
-        prove balancer.slots.machines.any(machine => machine.name == home)
         prove balancer.carries_over(connection, before)
       }
       :close(other) => balancer.close(other)

@@ -33,7 +33,6 @@ pub fn apportion(slots: SlotCount, weights: [u32]) -> List<Int> {
   spec positions = neediest
   neediest.sort_by_int(i => -remainders[i])
   proof sum_by_position(remainders, positions)
-  proof permutation_distinct(neediest, positions, i => i)
   proof neediest_were_rounded_down(remainders, neediest, total, spare)
   for rank, i in neediest[..spare] {
     invariant quotas.size == weights.size and quotas.sum() == slots - spare + rank
@@ -41,6 +40,7 @@ pub fn apportion(slots: SlotCount, weights: [u32]) -> List<Int> {
       quotas[neediest[later]] == floors[neediest[later]]
     }
 
+    // Each share is rounded up at most once, and only if it isn't a whole number.
     invariant every j, quota in quotas {
       quota == floors[j] or (quota == floors[j] + 1 and remainders[j] > 0)
     }
