@@ -1,4 +1,6 @@
-// Shares connections among unequal machines through a flat table of slots.
+// Shares connections among unequal machines through a flat table of slots. A SlotTable chooses the
+// machine for a new connection. A Balancer holds one, and keeps open connections where they are
+// when machines come and go.
 
 pub module
 
