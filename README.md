@@ -1,7 +1,7 @@
 # slottable
 A Stet package that shares connections among unequal machines, any of which may be unplugged.
 
-The machines take turns claiming slots of a prime-sized table, each along its own hashed permutation, until each has its weighted share. That's Maglev hashing, with weights. Choosing a machine then takes one hash and one read of the table. When membership changes, few slots move, and the open connections in them are pinned in a side table until they end.
+The machines take turns claiming slots of a prime-sized table, each along its own hashed permutation, until each has its weighted share. That's Maglev hashing, with weights. Choosing a machine then takes one hash and one read of the table. When membership changes, few slots move needlessly, and the open connections in those that move are pinned in a side table until they end.
 
 ## Using it
 Add this folder to your project with `stet add DIR home/slottable`.
@@ -69,6 +69,6 @@ A slot takes 4 bytes, and one more during a build. A million slots take 40 ms to
 - Only a bad size or a repeated name is refused.
 - `route` and `choose` never panic or allocate.
 
-Apart from the last, those are about calls that return. That a build or an update always finishes without a panic is only tested. So are which slots each machine claims (against a plain version, and the Maglev paper's example), that few slots move, that the hash spreads connections evenly, and the two counts of pins.
+Apart from the last, those are about calls that return. That a build or an update always finishes without a panic is only tested. So are which slots each machine claims (against a plain version, and the Maglev paper's example), that few slots move needlessly, that the hash spreads connections evenly, and the two counts of pins.
 
 Two mistakes are checked at run time, and panic: asking `owner` for a slot that's outside the table, and giving `moved_slots` a table of another size.
