@@ -1,8 +1,9 @@
-// A slow and plain way to build the table, which shares no code with the package's.
+// Slow and plain ways to build the table and to keep pins, which share no code with the package's.
+import random { Rng }
 import xxh
 
 import ./clusters { Board, cluster }
-import ./slottable { Machine, SlotTable }
+import ./slottable { Balancer, Machine, SlotTable }
 
 // A machine gets a spare slot if fewer machines are ahead of it than there are spare slots.
 fn quota(machine: Machine, machines: [Machine], size: Int) -> Int {
@@ -72,4 +73,90 @@ test "the table and the hash stay the same from release to release" {
   }
 
   expect SlotTable.new([]).slot_of("client:40000") == 58455
+}
+
+// The plain balancer keeps its pins in a Map, by the machine's name.
+type PlainBalancer { slots: SlotTable, pins: Map<List<u8>, Text> = Map() }
+
+fn plain_choice(slots: SlotTable, connection: [u8]) -> Text? {
+  slot = Int(xxh.xxh64(connection).mul_high(u64(slots.size)))
+  slots.owner(slot).map(machine => copy machine.name)
+}
+
+fn PlainBalancer.route(self, connection: [u8]) -> Text? {
+  if @pins.get(connection) is some(name) { return name }
+  plain_choice(@slots, connection)
+}
+
+// Returns the stranded connections.
+fn PlainBalancer.update(edit self, machines: [Machine], open: [List<u8>]) -> List<List<u8>> {
+  var next = PlainBalancer { slots: SlotTable.new(machines, @slots.size) }
+  var stranded = List<List<u8>>()
+  for connection in open {
+    home = @route(connection) else continue
+    if machines.all(machine => machine.name != home) {
+      stranded.push(connection)
+    } else if plain_choice(next.slots, connection) != home {
+      next.pins[connection] = home
+    }
+  }
+
+  self = next
+  stranded
+}
+
+// Connections are mostly zeros, so that many are equal, or differ in just one byte or in size.
+fn any_connection(edit rng: Rng, sizes: [Size]) -> List<u8> {
+  var connection = List.filled(sizes[rng.below(sizes.size)], u8(0))
+  if not connection.is_empty() { connection[rng.below(connection.size)] = u8(rng.below(256)) }
+  connection
+}
+
+// About a quarter of the machines are missing, and a quarter of the rest are draining.
+fn any_cluster(edit rng: Rng, count: Size) -> List<Machine> {
+  machines = List.filled_by(count, i => Machine { name: "board{i}", weight: u32(rng.below(4)) })
+  machines.filter(_ => rng.below(4) > 0)
+}
+
+fn expect_plain_day(seed: u64, machine_count: Size, connection_count: Size, sizes: [Size]) {
+  var rng = random.new(seed)
+  var open = List.filled_by(connection_count, _ => any_connection(edit rng, sizes))
+  var balancer = Balancer.new(any_cluster(edit rng, machine_count), 101)
+  var plain = PlainBalancer { slots: balancer.slots }
+  for _ in 0..3 {
+    machines = any_cluster(edit rng, machine_count)
+    change = balancer.update(machines, open.map(connection => connection[..]))
+    expect change.stranded == plain.update(machines, open)
+
+    var seen = copy open
+    for edit connection in open[..connection_count / 4] {
+      balancer.close(connection)
+      plain.pins.swap_remove(connection)
+      connection = any_connection(edit rng, sizes)
+      seen.push(connection)
+    }
+
+    for connection in seen {
+      expect balancer.route(connection)?.name == plain.route(connection)
+    }
+
+    expect balancer.pin_count() == plain.pins.size
+    for machine in machines {
+      expect balancer.pinned_to(machine.name) == plain.pins.count((_, name) => name == machine.name)
+    }
+  }
+}
+
+test "the balancer agrees with the plain one" (seed: u64, first: u8, second: u8) {
+  expect_plain_day(seed, 4, 12, [13, 37, first % 80, second])
+}
+
+test "they agree on many IPv4 and IPv6 connections" { expect_plain_day(1, 24, 1500, [13, 13, 37]) }
+
+test "they agree on connections of every size" {
+  expect_plain_day(2, 6, 1000, List.filled_by(100, size => size))
+}
+
+test "they agree when there are more machines than a byte can number" {
+  expect_plain_day(3, 400, 200, [5, 13, 37])
 }
