@@ -1,6 +1,5 @@
 // The flat table that says which machine gets a new connection.
-import xxh
-
+import ./hashing
 import ./roster { DuplicateName, Machine }
 import ./shares { SlotCount }
 import ./turns { Preference }
@@ -79,7 +78,7 @@ fn build(take machines: List<Machine>, size: SlotCount) -> SlotTable {
 
 // Returns the machine for a new connection, or none if no machine has a weight. A connection is any
 // bytes that identify it, such as its addresses and ports.
-pub fn SlotTable.choose(self, connection: [u8]) -> read Machine? {
+pub inline fn SlotTable.choose(self, connection: [u8]) -> read Machine? {
   claim (result is none) == @machines.all(machine => machine.weight == 0)
   claim if result is some(machine) { @machines.has(machine) and machine.weight > 0 }
   claim never panics
@@ -89,11 +88,17 @@ pub fn SlotTable.choose(self, connection: [u8]) -> read Machine? {
 }
 
 // Returns a connection's slot, which is the same in every table of this size.
-pub fn SlotTable.slot_of(self, connection: [u8]) -> Int {
+pub inline fn SlotTable.slot_of(self, connection: [u8]) -> Int {
   claim 0 <= result < @size
 
-  // Scaling the hash spreads connections as evenly as a remainder would, with no division.
-  Int(xxh.xxh64(connection).mul_high(u64(@size)))
+  @slot_of_hash(hashing.hash_of(connection))
+}
+
+// Scaling the hash spreads connections as evenly as a remainder would, with no division.
+internal inline fn SlotTable.slot_of_hash(self, hash: u64) -> Int {
+  claim 0 <= result < @size
+
+  Int(hash.mul_high(u64(@size)))
 }
 
 // Returns the machine that has this slot, or none if no machine has a weight.

@@ -1,0 +1,55 @@
+// The hash of a connection, which is XXH64 with a seed of 0.
+//
+// Most connections are two addresses, two ports and a protocol. For those two sizes, the hash is
+// written out with no loops or calls, so that the processor can work on several packets at once.
+import xxh
+
+pub const ipv4_size = 13
+pub const ipv6_size = 37
+
+const prime1: u64 = 0x9e37_79b1_85eb_ca87
+const prime2: u64 = 0xc2b2_ae3d_27d4_eb4f
+const prime3: u64 = 0x1656_67b1_9e37_79f9
+const prime4: u64 = 0x85eb_ca77_c2b2_ae63
+const prime5: u64 = 0x27d4_eb2f_1656_67c5
+
+pub inline fn hash_of(connection: [u8]) -> u64 {
+  tested claim result == xxh.xxh64(connection)
+
+  if connection.size == ipv4_size { return hash_ipv4(connection) }
+  if connection.size == ipv6_size { return hash_ipv6(connection) }
+  xxh.xxh64(connection)
+}
+
+inline fn hash_ipv4(connection: [u8]) -> u64 {
+  require connection.size == ipv4_size
+
+  mixed = (prime5 +% ipv4_size) ^ absorb(0, connection.load_le64(0))
+  finish(mixed.rotate_left(27) *% prime1 +% prime4, connection[8..])
+}
+
+inline fn hash_ipv6(connection: [u8]) -> u64 {
+  require connection.size == ipv6_size
+
+  a = absorb(prime1 +% prime2, connection.load_le64(0))
+  b = absorb(prime2, connection.load_le64(8))
+  c = absorb(0, connection.load_le64(16))
+  d = absorb(0 -% prime1, connection.load_le64(24))
+  sum = a.rotate_left(1) +% b.rotate_left(7) +% c.rotate_left(12) +% d.rotate_left(18)
+  finish(merge(merge(merge(merge(sum, a), b), c), d) +% ipv6_size, connection[32..])
+}
+
+inline fn absorb(lane: u64, word: u64) -> u64 { (lane +% word *% prime2).rotate_left(31) *% prime1 }
+
+inline fn merge(hash: u64, lane: u64) -> u64 { (hash ^ absorb(0, lane)) *% prime1 +% prime4 }
+
+// Both sizes have five bytes left after their last whole word.
+inline fn finish(start: u64, rest: [u8]) -> u64 {
+  require rest.size == 5
+
+  var hash = (start ^ (u64(rest.load_le32(0)) *% prime1)).rotate_left(23) *% prime2 +% prime3
+  hash = (hash ^ (u64(rest[4]) *% prime5)).rotate_left(11) *% prime1
+  hash = (hash ^ (hash >> 33)) *% prime2
+  hash = (hash ^ (hash >> 29)) *% prime3
+  hash ^ (hash >> 32)
+}
