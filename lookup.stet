@@ -1,10 +1,11 @@
 // The flat table that says which machine gets a new connection.
 import ./hashing
+import ./owners { Owners }
 import ./roster { DuplicateName, Machine }
 import ./shares { SlotCount }
 import ./turns { Preference }
 
-// This takes 256 KB, and gives each of 100 equal machines its share to within 0.2%.
+// This takes 64 KB, and gives each of 100 equal machines its share to within 0.2%.
 pub const default_size = 65_537
 
 // A table never changes once it's built. Each of `owners` is a position in `machines`, which is
@@ -12,18 +13,19 @@ pub const default_size = 65_537
 pub type SlotTable {
   pub readonly size: SlotCount,
   pub readonly machines: List<Machine>,
-  owners: List<u32>,
+  owners: Owners,
+  // How many slots each of `machines` has.
+  quotas: List<Int>,
 }
   claim turns.is_prime(@size) and roster.is_in_name_order(@machines)
-  claim @owners.size == if @machines.any(machine => machine.weight > 0) { @size } else { 0 }
-  claim every owner in @owners { owner < @machines.size and @machines[owner].weight > 0 }
-  claim @owners.is_empty() or every position, machine in @machines {
-    shares.is_fair(
-      @owners.count(owner => owner == position),
-      @size,
-      machine.weight,
-      total_weight(@machines),
-    )
+  claim @owners.list().size == if @machines.any(machine => machine.weight > 0) { @size } else { 0 }
+  claim every owner in @owners.list() { owner < @machines.size and @machines[owner].weight > 0 }
+  claim @quotas.size == @machines.size
+  claim every position, quota in @quotas {
+    quota == @owners.list().count(owner => owner == position)
+  }
+  claim @owners.list().is_empty() or every position, machine in @machines {
+    shares.is_fair(@quotas[position], @size, machine.weight, total_weight(@machines))
   }
 
 pub SlotTable is Equal
@@ -66,14 +68,13 @@ fn build(take machines: List<Machine>, size: SlotCount) -> SlotTable {
   claim result.size == size and result.machines == old machines
 
   weights = machines.map(machine => machine.weight)
-  if weights.all(weight => weight == 0) { return SlotTable { size, machines, owners: [] } }
-
-  preferences = machines.map(machine => Preference.of(machine.name, size))
-  SlotTable {
-    size,
-    machines,
-    owners: turns.fill(size, shares.apportion(size, weights), preferences),
+  if weights.all(weight => weight == 0) {
+    return SlotTable { size, machines, owners: Owners.of([]), quotas: List.filled(weights.size, 0) }
   }
+
+  quotas = shares.apportion(size, weights)
+  preferences = machines.map(machine => Preference.of(machine.name, size))
+  SlotTable { size, machines, owners: Owners.of(turns.fill(size, quotas, preferences)), quotas }
 }
 
 // Returns the machine for a new connection, or none if no machine has a weight. A connection is any
@@ -109,14 +110,12 @@ pub fn SlotTable.owner(self, slot: Int) -> read Machine? {
 }
 
 // Returns the position in `machines` of a slot's owner.
-internal fn SlotTable.owner_position(self, slot: Int) -> Int? {
-  if @owners.is_empty() { none } else { Int(@owners[slot]) }
-}
+internal inline fn SlotTable.owner_position(self, slot: Int) -> Int? { @owners.get(slot) }
 
-// Returns how many slots the named machine has, by looking at every slot.
+// Returns how many slots the named machine has.
 pub fn SlotTable.slot_count(self, name: Str) -> Int {
   position = roster.position(@machines, name) else return 0
-  @owners.count(owner => owner == position)
+  @quotas[position]
 }
 
 // Returns the slots that have a different owner in `next`, in ascending order.
