@@ -1,21 +1,19 @@
 // Keeps open connections on their machines while the table changes under them.
-import bitset { BitSet }
-
+import hint
+import ./hashing { hash_of, ipv4_size, ipv6_size }
 import ./lookup { InvalidSize, SlotTable }
+import ./pins { Draft, Pins }
 import ./roster { DuplicateName, Machine }
 
 pub type Balancer {
   pub readonly slots: SlotTable,
   // The side table. It has the open connections that `slots` would send to the wrong machine, each
   // with the position of its own machine in `slots.machines`.
-  pins: Map<List<u8>, Int> = Map(),
-  // The slots that got a pin in the last update. In any other slot, a connection is routed without
-  // hashing it a second time to search `pins`.
-  pinned_slots: BitSet = BitSet.new(),
+  pins: Pins,
 }
-  claim every connection, position in @pins {
+  tested claim every (connection, position) in @pins.list() {
     0 <= position < @slots.machines.size
-      and @pinned_slots.has(@slots.slot_of(connection))
+      and @pins.get(connection, hash_of(connection)) == position
       and @slots.owner_position(@slots.slot_of(connection)) != position
   }
 
@@ -37,24 +35,41 @@ pub fn Balancer.new(machines: [Machine], size: Int = lookup.default_size) -> Bal
     result.slots == SlotTable.new(machines, size) and result.pin_count() == 0
   }
 
-  Balancer { slots: SlotTable.new(machines, size) }
+  Balancer { slots: SlotTable.new(machines, size), pins: Pins.of(Draft.new(machines.size)) }
 }
 
 // Returns the machine for a new or an open connection. It's none only if the connection isn't
 // pinned and no machine has a weight.
-pub fn Balancer.route(self, connection: [u8]) -> read Machine? {
+pub inline fn Balancer.route(self, connection: [u8]) -> read Machine? {
   claim if result is some(machine) { @slots.machines.has(machine) }
   claim if result is none { @slots.machines.all(machine => machine.weight == 0) }
-  claim @pins.has(connection) == (result != @slots.choose(connection))
-  claim never panics
+  tested claim @is_pinned(connection) == (result != @slots.choose(connection))
+  tested claim never panics
   claim never allocates
 
-  @slots.machines[try @machine_position(connection, @slots.slot_of(connection))]
+  // The usual sizes each get their own copy of the lookup, in which the size is a constant.
+  position = if connection.size == ipv4_size {
+    @position_of(connection[..ipv4_size])
+  } else if connection.size == ipv6_size {
+    @position_of(connection[..ipv6_size])
+  } else {
+    @position_of_other(connection)
+  }
+
+  @slots.machines[try position]
 }
 
-fn Balancer.machine_position(self, connection: [u8], slot: Int) -> Int? {
-  if @pinned_slots.has(slot) and @pins.get(connection) is some(position) { return position }
-  @slots.owner_position(slot)
+inline fn Balancer.position_of(self, connection: [u8]) -> Int? {
+  @position_by_hash(connection, hash_of(connection))
+}
+
+fn Balancer.position_of_other(self, connection: [u8]) -> Int? {
+  hint.no_inline()
+  @position_of(connection)
+}
+
+inline fn Balancer.position_by_hash(self, connection: [u8], hash: u64) -> Int? {
+  @pins.get(connection, hash) else @slots.owner_position(@slots.slot_of_hash(hash))
 }
 
 // Changes to a new list of the machines that are available. `open` has to list every connection
@@ -64,68 +79,103 @@ pub fn Balancer.update(edit self, machines: [Machine], open: [[u8]]) -> Change f
   claim if fails { identical(self, old self) }
   claim if succeeds { @slots == (old @slots).with_machines(machines) }
   claim if succeeds { is_permutation(@slots.machines, machines) }
-  claim if succeeds {
+  tested claim if succeeds {
     every connection in open { @carries_over(connection, old self) }
   }
 
-  claim if succeeds {
-    every pinned, _ in @pins { open.has(pinned) }
+  tested claim if succeeds {
+    every (pinned, _) in @pins.list() { open.has(pinned) }
   }
 
   claim if succeeds {
-    result.previous == old @slots
-      and result.moved_slots == (old @slots).moved_slots(@slots)
-      and result.stranded == open.filter(connection => (old self).loses_machine(connection, @slots))
+    result.previous == old @slots and result.moved_slots == (old @slots).moved_slots(@slots)
   }
 
-  var next = Balancer { slots: @slots.with_machines(machines) }, stranded = List<List<u8>>()
-  new_positions = roster.positions_in(@slots.machines, next.slots.machines)
-  spec new_slots = next.slots
-  for done, connection in open {
-    invariant next.slots == new_slots
-    invariant every earlier in open[..done] { next.carries_over(earlier, self) }
-    invariant every pinned, _ in next.pins { open[..done].has(pinned) }
-    invariant stranded == open[..done].filter(earlier => @loses_machine(earlier, new_slots))
-
-    slot = @slots.slot_of(connection)
-    old_position = @machine_position(connection, slot) else continue
-    match new_positions[old_position] {
-      some(position) => next.keep(connection, slot, position)
-      none => stranded.push(connection)
-    }
+  tested claim if succeeds {
+    result.stranded == open.filter(connection => (old self).loses_machine(connection, @slots))
   }
 
-  moved_slots = @slots.moved_slots(next.slots)
-  Change { previous: replace(edit self, next).slots, moved_slots, stranded }
+  next = @slots.with_machines(machines)
+  var handover = Handover {
+    new_positions: roster.positions_in(@slots.machines, next.machines),
+    draft: Draft.new(machines.size),
+  }
+
+  handover.add_all(open, self, next)
+  Handover { draft, stranded, .. } = take handover
+
+  // The old pins are freed before the new ones are laid out.
+  @pins = Pins.of(Draft.new(0))
+  @pins = Pins.of(draft)
+  moved_slots = @slots.moved_slots(next)
+  Change { previous: replace(edit @slots, next), moved_slots, stranded }
 }
 
-// Keeps a connection on the machine at this position, with a pin only if it needs one.
-fn Balancer.keep(edit self, connection: [u8], slot: Int, position: Int) {
-  proved require slot == @slots.slot_of(connection), 0 <= position < @slots.machines.size
+// What an update has decided for the open connections that it has seen so far.
+type Handover {
+  // Where each of the old machines is in the new list.
+  new_positions: List<Int?>,
+  draft: Draft,
+  stranded: List<List<u8>> = [],
+}
 
-  if @slots.owner_position(slot) == position { return }
-  @pins.set(connection, position)
-  @pinned_slots.add(slot)
+// How many connections ahead to ask for, since they may be anywhere in the caller's memory.
+const prefetch_distance = 16
+
+simd fn Handover.add_all(edit self, open: [[u8]], before: Balancer, next: SlotTable) {
+  for i, connection in open {
+    if open.get(i + prefetch_distance) is some(later) {
+      later.prefetch(0)
+      later.prefetch(later.size - 1)
+    }
+
+    if connection.size == ipv4_size {
+      @add(connection[..ipv4_size], before, next)
+    } else if connection.size == ipv6_size {
+      @add(connection[..ipv6_size], before, next)
+    } else {
+      @add(connection, before, next)
+    }
+  }
+}
+
+// Keeps a connection on its machine, with a pin only if it needs one.
+inline fn Handover.add(edit self, connection: [u8], before: Balancer, next: SlotTable) {
+  hash = hash_of(connection)
+  old_position = before.position_by_hash(connection, hash) else return
+  match @new_positions[old_position] {
+    some(position) => {
+      if next.owner_position(next.slot_of_hash(hash)) != position {
+        @draft.add(connection, hash, position)
+      }
+    }
+    none => @stranded.push(connection)
+  }
 }
 
 // Forgets a connection that has ended. It's harmless to call this for one that wasn't pinned.
 pub fn Balancer.close(edit self, connection: [u8]) {
-  claim @slots == old @slots and @route(connection) == @slots.choose(connection)
-  claim every other: List<u8> {
+  claim @slots == old @slots
+  tested claim @route(connection) == @slots.choose(connection)
+  tested claim every other: List<u8> {
     other == connection or @route(other) == (old self).route(other)
   }
 
-  @pins.swap_remove(connection)
+  @pins.remove(connection, hash_of(connection))
 }
 
 // Returns the number of connections in the side table.
-pub fn Balancer.pin_count(self) -> Int { @pins.size }
+pub fn Balancer.pin_count(self) -> Int { @pins.count() }
 
 // Returns how many connections are pinned to the named machine. Once that's 0 for a machine whose
 // weight is 0, it can be unplugged without stranding any.
 pub fn Balancer.pinned_to(self, name: Str) -> Int {
   position = roster.position(@slots.machines, name) else return 0
-  @pins.count((_, pinned) => pinned == position)
+  @pins.count_at(position)
+}
+
+spec fn Balancer.is_pinned(self, connection: [u8]) -> Bool {
+  @pins.list().any(((pinned, _)) => pinned == connection)
 }
 
 // Whether a connection has a machine, and no machine in `next` has that name.

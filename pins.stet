@@ -1,0 +1,205 @@
+// The side table, which says what machine each pinned connection is on.
+//
+// Pins are only made by an update, so the table is laid out once, with no gaps. Connections are
+// grouped by size, and a connection's hash picks one of its group's cells. Most cells are empty, so
+// one bit is usually enough to say that a connection isn't pinned. Each cell that's in use has one
+// record, which is found by counting the bits before it. The few pins that don't get a record go in
+// a Map, so connections whose hashes collide, even on purpose, cost little more than a Map does.
+
+import hint
+
+// Connections of this size or more share one group, whose records have no room for them.
+const long_size = 64
+
+// A group has at least this many cells for each pin, and under twice as many.
+const cells_per_pin = 16
+
+// A record is a connection and then a mark of two bytes. The mark is twice its machine's position
+// plus two, or 0 if the record is vacant. One is added if the cell has had pins in the Map.
+const mark_size = 2
+const has_spilled: u16 = 1
+const max_marked_position = (1 << 15) - 2
+
+// A machine is given by its position in the table's list.
+pub type Pins {
+  groups: List<Group> = [],
+  spilled: Map<List<u8>, Int> = Map(),
+  // How many pins each machine has.
+  counts: List<Int>,
+}
+
+// The number of `blocks` is a power of two, or 0.
+type Group { blocks: List<Block> = [], records: List<u8> = [] }
+
+// This has a bit for each of 32 cells, and the number of records in earlier blocks.
+type Block { used: u32 = 0, records_before: u32 = 0 }
+
+// The pins that an update has asked for so far. `counts` only has those that are in `spilled`.
+pub type Draft {
+  groups: List<DraftGroup> = [],
+  spilled: Map<List<u8>, Int> = Map(),
+  counts: List<Int>,
+}
+
+type DraftGroup { hashes: List<u32> = [], records: List<u8> = [] }
+
+pub fn Draft.new(machine_count: Size) -> Draft { Draft { counts: List.filled(machine_count, 0) } }
+
+// Asks for a pin. A connection may be added again, with the same hash and position.
+pub inline fn Draft.add(edit self, connection: [u8], hash: u64, position: Int) {
+  number = min(connection.size, long_size)
+  if number >= @groups.size { @groups.grow_to(number + 1, DraftGroup {}) }
+
+  var mark = has_spilled
+  if connection.size < long_size and position <= max_marked_position {
+    mark = u16(2 * position + 2)
+  } else {
+    spill(edit @spilled, edit @counts, connection, position)
+  }
+
+  edit group = @groups[number]
+  group.hashes.push(u32.wrap(hash))
+  group.records.extend(connection[..key_size(connection.size)])
+  group.records.put_le16(mark)
+}
+
+fn spill(edit spilled: Map<List<u8>, Int>, edit counts: [Int], connection: [u8], position: Int) {
+  hint.no_inline()
+  if spilled.put(connection, position) is none { counts[position] += 1 }
+}
+
+// How many of a connection's bytes its record has.
+inline fn key_size(size: Size) -> Size {
+  if size < long_size { size } else { 0 }
+}
+
+inline fn marked_position(mark: u16) -> Int? {
+  if mark < 2 { none } else { Int(mark >> 1) - 1 }
+}
+
+pub fn Pins.of(take draft: Draft) -> Pins {
+  Draft { groups, spilled, counts } = take draft
+  var pins = Pins { spilled, counts }
+  for size, group in take groups { pins.groups.push(pins.lay_out(group, key_size(size))) }
+
+  pins
+}
+
+// Puts each drafted record in its cell, or spills it if that's taken.
+simd fn Pins.lay_out(edit self, draft: DraftGroup, size: Size) -> Group {
+  if draft.hashes.is_empty() { return Group {} }
+
+  stride = size + mark_size
+  var group = Group.with_cells_for(draft.hashes, stride)
+  for i, hash in draft.hashes {
+    drafted = draft.records.chunk(i, stride)
+    edit record = group.records.chunk(group.rank(hash) else panic("its cell is in use"), stride)
+    mark = record.load_le16(size)
+    if marked_position(drafted.load_le16(size)) is some(position) {
+      if mark == 0 {
+        record.copy_from(drafted)
+        @counts[position] += 1
+        continue
+      }
+
+      if marked_position(mark) is not none and same_bytes(record[..size], drafted[..size]) {
+        continue
+      }
+
+      spill(edit @spilled, edit @counts, drafted[..size], position)
+    }
+
+    record.store_le16(size, mark | has_spilled)
+  }
+
+  group
+}
+
+// Returns a group with a vacant record for each of these hashes' cells.
+inline fn Group.with_cells_for(hashes: [u32], stride: Size) -> Group {
+  block_count = 1 << ((hashes.size * cells_per_pin - 1) / 32).bit_width()
+  var blocks = List.filled(block_count, Block {})
+  for hash in hashes {
+    blocks[block_of(hash, block_count)].used |= u32(1) << Int(hash & 31)
+  }
+
+  var count = 0
+  for edit block in blocks {
+    block.records_before = u32(count)
+    count += block.used.count_ones()
+  }
+
+  Group { blocks, records: List.filled(count * stride, u8(0)) }
+}
+
+// This uses the hash's low bits. The high ones choose the slot, and pins crowd into a few slots.
+inline fn block_of(hash: u32, block_count: Size) -> Int { Int(hash >> 5) & (block_count - 1) }
+
+// Returns which record a hash's cell has, if it's in use. A block's highest cell comes first.
+inline fn Group.rank(self, hash: u32) -> Int? {
+  block = try @blocks.get(block_of(hash, @blocks.size))
+  from_cell = block.used >> Int(hash & 31)
+  if (from_cell & 1) == 0 { return none }
+  Int(block.records_before) + from_cell.count_ones() - 1
+}
+
+// Returns the position that a connection is pinned to.
+pub inline fn Pins.get(self, connection: [u8], hash: u64) -> Int? {
+  group = try @groups.get(min(connection.size, long_size))
+  size = key_size(connection.size)
+  record = group.records.chunk(try group.rank(u32.wrap(hash)), size + mark_size)
+  mark = record.load_le16(size)
+  if same_bytes(record[..size], connection) and marked_position(mark) is some(position) {
+    return position
+  }
+
+  if (mark & has_spilled) == 0 { return none }
+  @get_spilled(connection)
+}
+
+fn Pins.get_spilled(self, connection: [u8]) -> Int? {
+  hint.no_inline()
+  try @spilled.get(connection)
+}
+
+// Drops a connection's pin, if it has one.
+pub inline fn Pins.remove(edit self, connection: [u8], hash: u64) {
+  edit group = @groups.get(min(connection.size, long_size)) else return
+  size = key_size(connection.size)
+  rank = group.rank(u32.wrap(hash)) else return
+  edit record = group.records.chunk(rank, size + mark_size)
+  mark = record.load_le16(size)
+  if same_bytes(record[..size], connection) and marked_position(mark) is some(position) {
+    record.store_le16(size, mark & has_spilled)
+    @counts[position] -= 1
+  } else if (mark & has_spilled) != 0 and @spilled.swap_remove(connection) is some(position) {
+    @counts[position] -= 1
+  }
+}
+
+pub fn Pins.count(self) -> Int { @counts.sum() }
+
+pub fn Pins.count_at(self, position: Int) -> Int { @counts[position] }
+
+// This is `a == b`, with no call and just one branch where the size is a constant.
+inline fn same_bytes(a: [u8], b: [u8]) -> Bool {
+  if a.size != b.size or a.size < 8 { return a == b }
+
+  last = a.size - 8
+  var difference = a.load_le64(last) ^ b.load_le64(last)
+  for at in 0..last by 8 { difference |= a.load_le64(at) ^ b.load_le64(at) }
+  difference == 0
+}
+
+// Lists every pin, for claims.
+pub spec fn Pins.list(self) -> [([u8], Int)] {
+  recorded = range_list(0, min(@groups.size, long_size)).flat_map(size => {
+    records = @groups[size].records
+    range_list(0, records.size / (size + mark_size)).filter_map(rank => {
+      record = records.chunk(rank, size + mark_size)
+      (record[..size], try marked_position(record.load_le16(size)))
+    })
+  })
+
+  recorded + @spilled.keys().map(connection => (connection[..], @spilled[connection]))
+}
