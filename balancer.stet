@@ -1,4 +1,5 @@
 // Keeps open connections on their machines while the table changes under them.
+import bitset { BitSet }
 import hint
 import ./hashing { hash_of, ipv4_size, ipv6_size }
 import ./lookup { InvalidSize, SlotTable }
@@ -96,18 +97,21 @@ pub fn Balancer.update(edit self, machines: [Machine], open: [[u8]]) -> Change f
   }
 
   next = @slots.with_machines(machines)
+  moved_slots = @slots.moved_slots(next)
+  var moved = BitSet.new()
+  for slot in reverse moved_slots { moved.add(slot) }  // The highest is first, so it grows once.
+
   var handover = Handover {
     new_positions: roster.positions_in(@slots.machines, next.machines),
     draft: Draft.new(machines.size),
   }
 
-  handover.add_all(open, self, next)
+  handover.add_all(open, self, next, moved)
   Handover { draft, stranded, .. } = take handover
 
   // The old pins are freed before the new ones are laid out.
   @pins = Pins.of(Draft.new(0))
   @pins = Pins.of(draft)
-  moved_slots = @slots.moved_slots(next)
   Change { previous: replace(edit @slots, next), moved_slots, stranded }
 }
 
@@ -119,29 +123,50 @@ type Handover {
   stranded: List<List<u8>> = [],
 }
 
-// How many connections ahead to ask for, since they may be anywhere in the caller's memory.
-const prefetch_distance = 16
+// Connections are taken in batches, a step at a time, so that their cache misses overlap.
+const batch_size = 256
 
-simd fn Handover.add_all(edit self, open: [[u8]], before: Balancer, next: SlotTable) {
-  for i, connection in open {
-    if open.get(i + prefetch_distance) is some(later) {
-      later.prefetch(0)
-      later.prefetch(later.size - 1)
+// How many connections ahead to ask for, since they may be anywhere in the caller's memory.
+const prefetch_distance = 24
+
+fn Handover.add_all(edit self, open: [[u8]], before: Balancer, next: SlotTable, moved: BitSet) {
+  var hashes = [u64(0); batch_size], unsettled = [u8(0); batch_size]
+  for start in 0..open.size by batch_size {
+    batch = open[start..].first_items(batch_size)
+    for i, connection in batch {
+      if open.get(start + i + prefetch_distance) is some(later) {
+        later.prefetch(0)
+        later.prefetch(later.size - 1)
+      }
+
+      hashes[i] = hash_of(connection)
     }
 
-    if connection.size == ipv4_size {
-      @add(connection[..ipv4_size], before, next)
-    } else if connection.size == ipv6_size {
-      @add(connection[..ipv6_size], before, next)
-    } else {
-      @add(connection, before, next)
+    // Most connections have no pin and a slot that hasn't moved, and there's nothing to do for
+    // those. The rest are picked out without a branch, which would be hard to predict.
+    var count = 0
+    for i, connection in batch {
+      might_be_pinned = before.pins.might_have(connection.size, hashes[i])
+      unsettled[count] = u8(i)
+      count += Int(might_be_pinned | moved.has(next.slot_of_hash(hashes[i])))
+    }
+
+    for i in unsettled[..count] { before.pins.prefetch(batch[i].size, hashes[i]) }
+    for i in unsettled[..count] {
+      connection = batch[i]
+      if connection.size == ipv4_size {
+        @add(connection[..ipv4_size], hashes[i], before, next)
+      } else if connection.size == ipv6_size {
+        @add(connection[..ipv6_size], hashes[i], before, next)
+      } else {
+        @add(connection, hashes[i], before, next)
+      }
     }
   }
 }
 
 // Keeps a connection on its machine, with a pin only if it needs one.
-inline fn Handover.add(edit self, connection: [u8], before: Balancer, next: SlotTable) {
-  hash = hash_of(connection)
+inline fn Handover.add(edit self, connection: [u8], hash: u64, before: Balancer, next: SlotTable) {
   old_position = before.position_by_hash(connection, hash) else return
   match @new_positions[old_position] {
     some(position) => {

@@ -86,7 +86,7 @@ pub fn Pins.of(take draft: Draft) -> Pins {
 }
 
 // Puts each drafted record in its cell, or spills it if that's taken.
-simd fn Pins.lay_out(edit self, draft: DraftGroup, size: Size) -> Group {
+fn Pins.lay_out(edit self, draft: DraftGroup, size: Size) -> Group {
   if draft.hashes.is_empty() { return Group {} }
 
   stride = size + mark_size
@@ -135,12 +135,32 @@ inline fn Group.with_cells_for(hashes: [u32], stride: Size) -> Group {
 // This uses the hash's low bits. The high ones choose the slot, and pins crowd into a few slots.
 inline fn block_of(hash: u32, block_count: Size) -> Int { Int(hash >> 5) & (block_count - 1) }
 
-// Returns which record a hash's cell has, if it's in use. A block's highest cell comes first.
-inline fn Group.rank(self, hash: u32) -> Int? {
-  block = try @blocks.get(block_of(hash, @blocks.size))
+// Returns whether a hash's cell is in use, and if so, which record it has. A block's records are in
+// order from its highest cell down.
+inline fn Group.locate(self, hash: u32) -> (Bool, Int) {
+  block = @blocks.get(block_of(hash, @blocks.size)) else return (false, 0)
   from_cell = block.used >> Int(hash & 31)
-  if (from_cell & 1) == 0 { return none }
-  Int(block.records_before) + from_cell.count_ones() - 1
+  ((from_cell & 1) != 0, Int(block.records_before) + from_cell.count_ones() - 1)
+}
+
+inline fn Group.rank(self, hash: u32) -> Int? {
+  (is_used, rank) = @locate(hash)
+  if is_used { rank } else { none }
+}
+
+// If this is false, no connection with this size and hash is pinned.
+pub inline fn Pins.might_have(self, size: Size, hash: u64) -> Bool {
+  group = @groups.get(min(size, long_size)) else return false
+  group.locate(u32.wrap(hash)).0
+}
+
+// Starts to fetch the record that `get` would read.
+pub inline fn Pins.prefetch(self, size: Size, hash: u64) {
+  group = @groups.get(min(size, long_size)) else return
+  stride = key_size(size) + mark_size
+  start = group.locate(u32.wrap(hash)).1 * stride
+  group.records.prefetch(start)
+  group.records.prefetch(start + stride - 1)
 }
 
 // Returns the position that a connection is pinned to.
