@@ -35,19 +35,77 @@ pub fn Preference.of(name: Str, size: SlotCount) -> Preference {
   }
 }
 
-// Takes the most preferred slot that's still free, and returns it.
-fn Preference.take_slot(edit self, edit taken: [Bool]) -> Int {
-  require @next < taken.size, @stride < taken.size
+// A machine's way through its order of preference. Whether a slot is free is hard to predict, so it
+// looks at many in one go, with no branch, and lists the free ones. Few are gone by their turn.
+type Search {
+  // The part of the order that it hasn't looked at.
+  rest: Preference,
+  // The slots from `at` to `end` were free when it looked. It's empty if it doesn't look ahead.
+  shortlist: List<u32>,
+  at: Size = 0,
+  end: Size = 0,
+}
 
+// The further it looks compared with its quota, the more of its list is taken by others first. So
+// it doesn't pay to look ahead for a small quota.
+fn Search.new(preference: Preference, quota: Int) -> Search {
+  lookahead = if quota < 64 { 0 } else { min(quota / 8, 64) }
+  Search { rest: preference, shortlist: List.filled(lookahead, u32(0)) }
+}
+
+// Takes the most preferred slot that's still free, and returns it.
+inline fn Search.take_slot(edit self, edit taken: [Bool]) -> Int {
   claim 0 <= result < taken.size and not (old taken)[result]
   claim taken == (old taken).with_item_at(result, true)
+
+  var slot = @next_candidate(taken)
+  while taken[slot] { slot = @next_candidate(taken) }
+  taken[slot] = true
+  slot
+}
+
+// Moves on to a later slot in the order, and skips only slots that are taken.
+inline fn Search.next_candidate(edit self, taken: [Bool]) -> Int {
+  if @shortlist.is_empty() { return @rest.next_free(taken) }
+
+  while @at == @end {
+    @end = @rest.list_free(taken, edit @shortlist)
+    @at = 0
+  }
+
+  @at += 1
+  @shortlist[@at - 1]
+}
+
+// Moves past the first free slot, and returns it.
+inline fn Preference.next_free(edit self, taken: [Bool]) -> Int {
+  require @next < taken.size, @stride < taken.size
 
   stride = @stride
   var slot: Int = @next
   while taken[slot] { slot = step(slot, stride, taken.size) }
-  taken[slot] = true
   @next = step(slot, stride, taken.size)
   slot
+}
+
+// Moves past as many pairs of slots as `found` has room for, lists the free ones and counts them.
+inline fn Preference.list_free(edit self, taken: [Bool], edit found: [u32]) -> Size {
+  require @next < taken.size <= shares.max_slots, @stride < taken.size
+
+  // Two cursors leapfrog, since each step has to wait for its cursor's last one.
+  size = taken.size
+  leap = step(@stride, @stride, size)
+  var first: Int = @next, second = step(first, @stride, size), count = 0
+  for _ in 0..found.size / 2 {
+    found[count] = u32(first)
+    count += Int(not taken[first])
+    found[count] = u32(second)
+    count += Int(not taken[second])
+    (first, second) = (step(first, leap, size), step(second, leap, size))
+  }
+
+  @next = first
+  count
 }
 
 // This is (slot + stride) % size, without a division in the innermost loop.
@@ -66,7 +124,7 @@ fn step(slot: Int, stride: Int, size: Size) -> Int {
 // Each machine spreads its quota evenly over the rounds, so that they all finish together. With one
 // slot a turn, the heavy machines would be left with whatever the light ones didn't want, and far
 // more slots would change hands when the quotas change.
-pub fn fill(size: SlotCount, quotas: [Int], take preferences: List<Preference>) -> List<u32> {
+pub fn fill(size: SlotCount, quotas: [Int], preferences: [Preference]) -> List<u32> {
   require is_prime(size), preferences.size == quotas.size
   require preferences.all(preference => preference.next < size and 0 < preference.stride < size)
   require quotas.all(quota => quota >= 0), quotas.sum() == size
@@ -77,6 +135,7 @@ pub fn fill(size: SlotCount, quotas: [Int], take preferences: List<Preference>) 
 
   var owners = List.filled(size, u32(0)), taken = List.filled(size, false)
   var held = List.filled(quotas.size, 0)
+  var searches = List.filled_by(quotas.size, i => Search.new(preferences[i], quotas[i]))
   proof empty_tally(held, owners, taken)
 
   // Machines with no quota are left out, so that they cost no time and don't affect the others.
@@ -95,7 +154,7 @@ pub fn fill(size: SlotCount, quotas: [Int], take preferences: List<Preference>) 
           or every taker in takers[..turn] { held[taker] == quotas[taker] }
 
         spec was_taken = taken
-        slot = preferences[machine].take_slot(edit taken)
+        slot = searches[machine].take_slot(edit taken)
         owner = u32(machine)
         proof taking_keeps_tally(held, owners, was_taken, slot, owner)
         owners[slot] = owner
