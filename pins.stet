@@ -41,7 +41,11 @@ pub type Draft {
   counts: List<Int>,
 }
 
-type DraftGroup { hashes: List<u32> = [], records: List<u8> = [] }
+// A group's drafts are kept in pages, since growing one long list would need room for two copies.
+type DraftGroup { full_pages: List<Page> = [], last_page: Page = Page {} }
+type Page { hashes: List<u32> = [], records: List<u8> = [] }
+
+const page_size = 1024
 
 pub fn Draft.new(machine_count: Size) -> Draft { Draft { counts: List.filled(machine_count, 0) } }
 
@@ -58,9 +62,18 @@ pub inline fn Draft.add(edit self, connection: [u8], hash: u64, position: Int) {
   }
 
   edit group = @groups[number]
-  group.hashes.push(u32.wrap(hash))
-  group.records.extend(connection[..key_size(connection.size)])
-  group.records.put_le16(mark)
+  if group.last_page.hashes.size == page_size { group.turn_page() }
+  group.last_page.hashes.push(u32.wrap(hash))
+  group.last_page.records.extend(connection[..key_size(connection.size)])
+  group.last_page.records.put_le16(mark)
+}
+
+fn DraftGroup.turn_page(edit self) {
+  hint.no_inline()
+  var blank = Page {}
+  blank.hashes.reserve(page_size)
+  blank.records.reserve(@last_page.records.size)
+  @full_pages.push(replace(edit @last_page, blank))
 }
 
 fn spill(edit spilled: Map<List<u8>, Int>, edit counts: [Int], connection: [u8], position: Int) {
@@ -85,14 +98,21 @@ pub fn Pins.of(take draft: Draft) -> Pins {
   pins
 }
 
-// Puts each drafted record in its cell, or spills it if that's taken.
-fn Pins.lay_out(edit self, draft: DraftGroup, size: Size) -> Group {
-  if draft.hashes.is_empty() { return Group {} }
+fn Pins.lay_out(edit self, take draft: DraftGroup, size: Size) -> Group {
+  if draft.last_page.hashes.is_empty() { return Group {} }
 
+  var pages = take draft.full_pages
+  pages.push(take draft.last_page)
+  var group = Group.with_cells_for(pages, size + mark_size)
+  for page in take pages { @place(page, edit group, size) }
+  group
+}
+
+// Puts each drafted record in its cell, or spills it if that's taken.
+fn Pins.place(edit self, page: Page, edit group: Group, size: Size) {
   stride = size + mark_size
-  var group = Group.with_cells_for(draft.hashes, stride)
-  for i, hash in draft.hashes {
-    drafted = draft.records.chunk(i, stride)
+  for i, hash in page.hashes {
+    drafted = page.records.chunk(i, stride)
     edit record = group.records.chunk(group.rank(hash) else panic("its cell is in use"), stride)
     mark = record.load_le16(size)
     if marked_position(drafted.load_le16(size)) is some(position) {
@@ -111,16 +131,17 @@ fn Pins.lay_out(edit self, draft: DraftGroup, size: Size) -> Group {
 
     record.store_le16(size, mark | has_spilled)
   }
-
-  group
 }
 
-// Returns a group with a vacant record for each of these hashes' cells.
-inline fn Group.with_cells_for(hashes: [u32], stride: Size) -> Group {
-  block_count = 1 << ((hashes.size * cells_per_pin - 1) / 32).bit_width()
+// Returns a group with a vacant record for each cell that these drafts fall in.
+fn Group.with_cells_for(pages: [Page], stride: Size) -> Group {
+  cell_count = pages.sum(page => page.hashes.size) * cells_per_pin
+  block_count = 1 << ((cell_count - 1) / 32).bit_width()
   var blocks = List.filled(block_count, Block {})
-  for hash in hashes {
-    blocks[block_of(hash, block_count)].used |= u32(1) << Int(hash & 31)
+  for page in pages {
+    for hash in page.hashes {
+      blocks[block_of(hash, block_count)].used |= u32(1) << Int(hash & 31)
+    }
   }
 
   var count = 0

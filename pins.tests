@@ -1,3 +1,5 @@
+import ./hashing
+
 // Returns the pins for these connections, each of which is at the position that its first byte
 // says.
 fn pins_of(connections: [List<u8>], hash_of: fn([u8]) -> u64) -> Pins {
@@ -77,4 +79,14 @@ test "a position that's too large for a mark is kept too" {
 
   pins.remove("far", 5)
   expect pins.get("far", 5) is none and pins.get("nor", 5) == 0 and pins.count() == 1
+}
+
+test "pins are kept when their drafts fill several pages" {
+  count = each(page_size, page_size + 1, 2 * page_size + 5)
+  connections = List.filled_by(count, i => copy u32(i).le_bytes()[..])
+  pins = pins_of(connections, hashing.hash_of)
+  expect pins.count() == count
+  for connection in connections {
+    expect pins.get(connection, hashing.hash_of(connection)) == position_of(connection)
+  }
 }
