@@ -1,6 +1,6 @@
 // Keeps open connections on their machines while the table changes under them.
 import bitset { BitSet }
-import hint
+
 import ./hashing { hash_of, ipv4_size, ipv6_size }
 import ./lookup { InvalidSize, SlotTable }
 import ./pins { Draft, Pins }
@@ -64,10 +64,7 @@ inline fn Balancer.position_of(self, connection: [u8]) -> Int? {
   @position_by_hash(connection, hash_of(connection))
 }
 
-fn Balancer.position_of_other(self, connection: [u8]) -> Int? {
-  hint.no_inline()
-  @position_of(connection)
-}
+fn Balancer.position_of_other(self, connection: [u8]) -> Int? { @position_of(connection) }
 
 inline fn Balancer.position_by_hash(self, connection: [u8], hash: u64) -> Int? {
   @pins.get(connection, hash) else @slots.owner_position(@slots.slot_of_hash(hash))

@@ -6,8 +6,6 @@
 // record, which is found by counting the bits before it. The few pins that don't get a record go in
 // a Map, so connections whose hashes collide, even on purpose, cost little more than a Map does.
 
-import hint
-
 // Connections of this size or more share one group, whose records have no room for them.
 const long_size = 64
 
@@ -69,7 +67,6 @@ pub inline fn Draft.add(edit self, connection: [u8], hash: u64, position: Int) {
 }
 
 fn DraftGroup.turn_page(edit self) {
-  hint.no_inline()
   var blank = Page {}
   blank.hashes.reserve(page_size)
   blank.records.reserve(@last_page.records.size)
@@ -77,7 +74,6 @@ fn DraftGroup.turn_page(edit self) {
 }
 
 fn spill(edit spilled: Map<List<u8>, Int>, edit counts: [Int], connection: [u8], position: Int) {
-  hint.no_inline()
   if spilled.put(connection, position) is none { counts[position] += 1 }
 }
 
@@ -195,11 +191,6 @@ pub inline fn Pins.get(self, connection: [u8], hash: u64) -> Int? {
   }
 
   if (mark & has_spilled) == 0 { return none }
-  @get_spilled(connection)
-}
-
-fn Pins.get_spilled(self, connection: [u8]) -> Int? {
-  hint.no_inline()
   try @spilled.get(connection)
 }
 

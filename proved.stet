@@ -1,4 +1,4 @@
-// The rules that compare several calls. This file is only here for its proofs.
+// The rules that compare several calls. This file is only here for its claims.
 import ./balancer { Balancer }
 import ./lookup { SlotTable, total_weight }
 import ./roster { Machine }
