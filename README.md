@@ -55,20 +55,34 @@ If you don't need pins, use a `SlotTable` by itself.
 - The hash is XXH64 with fixed seeds, so balancers that are given the same machines build the same table. It isn't secret, so a client that picks its own port can pick its machine.
 
 ## Speed
-With the default size, bench/main.stet measures about 10 ns for a `route`, 1.5 ms to build a table, and 3 ms for an update with 100,000 open connections, on one x86-64 core. There a 17th machine takes 898 slots, which moves 1,032 and pins 1.6% of the connections.
+These times are for the default size, on one core of a shared x86-64 machine.
 
-A slot takes 4 bytes, and one more during a build. A million slots take 40 ms to build, and 100 million take 33 s.
+bench/day.stet plays a busy day, with about 24 machines, 200,000 open connections, 200 changes and 200 million packets. It takes 11 s and 20 MB, of which 15 MB is the caller's own. An update takes 6 ms, and a packet about 50 ns, most of it spent waiting for the caller's connection to come from memory.
+
+With everything in the cache, bench/main.stet measures about 10 ns for a `route`, 1 ms to build a table, and 2 ms for an update with 100,000 open connections. There a 17th machine takes 898 slots, which moves 1,032 and pins 1.6% of the connections.
+
+- Connections of 13 and 37 bytes are the fastest. Those are the sizes of two addresses, two ports and a protocol, in IPv4 and IPv6. bench/odd.stet times other sizes, and tiny and huge clusters.
+- A slot takes one byte, or four with more than 256 machines, and five during a build. A million slots take 30 ms to build, and 100 million take 16 s.
+- A pin usually takes 6 to 10 bytes more than its connection, and the next update gives back the room of those that were closed. A few pins, and all those of 64 bytes or more, go in a Map, which takes more.
+- `slot_count` and `pinned_to` only have to look up the name.
 
 ## What's proved
 - If any machine has a weight, each machine's slot count is less than one away from its exact share.
 - The order in which machines are listed never changes the table, and nor do earlier updates.
-- An open connection stays with its machine through any series of updates that list both of them, whichever other connections are closed.
 - Nothing is routed to a machine that isn't listed, and the table never chooses one whose weight is 0. Nothing is turned away while some machine has a weight.
-- An update reports exactly the slots that changed hands and the connections that lost their machine. One that's refused changes nothing.
-- A connection is pinned only if it was open at the last update, hasn't been closed since, and would otherwise go elsewhere.
+- An update reports exactly the slots that changed hands. One that's refused changes nothing.
 - Only a bad size or a repeated name is refused.
-- `route` and `choose` never panic or allocate.
+- `choose` never panics, and neither it nor `route` allocates.
 
-Apart from the last, those are about calls that return. That a build or an update always finishes without a panic is only tested. So are which slots each machine claims (against a plain version, and the Maglev paper's example), that few slots move needlessly, that the hash spreads connections evenly, and the two counts of pins.
+Apart from the last, those are about calls that return.
+
+## What's only tested
+These depend on what's in the side table. Each is a `tested claim`, and the balancer is also compared with a plain one that keeps its pins in a Map.
+- An open connection stays with its machine through any series of updates that list both of them, whichever other connections are closed.
+- An update reports exactly the connections that lost their machine.
+- A connection is pinned only if it was open at the last update, hasn't been closed since, and would otherwise go elsewhere.
+- `route` never panics.
+
+It's also only tested that a build, an update or a `close` always finishes without a panic. So are which slots each machine claims (against a plain version, and the Maglev paper's example), that few slots move needlessly, that the hash is XXH64 and spreads connections evenly, and the two counts of pins.
 
 Two mistakes are checked at run time, and panic: asking `owner` for a slot that's outside the table, and giving `moved_slots` a table of another size.
