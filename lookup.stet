@@ -128,6 +128,7 @@ pub fn SlotTable.moved_slots(self, next: SlotTable) -> List<Int> {
   new_positions = roster.positions_in(@machines, next.machines)
   var moved = List<Int>()
   for slot in 0..@size {
+    // The list is exact for the slots that have been looked at.
     invariant moved == range_list(0, slot).filter(earlier => @changes_hands(earlier, next))
 
     is_moved = match (@owner_position(slot), next.owner_position(slot)) {
