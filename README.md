@@ -72,6 +72,7 @@ With everything in the cache, bench/main.stet measures about 10 ns for a `route`
 - Nothing is routed to a machine that isn't listed, and the table never chooses one whose weight is 0. Nothing is turned away while some machine has a weight.
 - An update reports exactly the slots that changed hands. One that's refused changes nothing.
 - Only a bad size or a repeated name is refused.
+- The hash of a connection is XXH64 with a seed of 0, at every size.
 - `choose` never panics, and neither it nor `route` allocates.
 
 Apart from the last, those are about calls that return.
@@ -83,6 +84,6 @@ These depend on what's in the side table. Each is a `tested claim`, and the bala
 - A connection is pinned only if it was open at the last update, hasn't been closed since, and would otherwise go elsewhere.
 - `route` never panics.
 
-It's also only tested that a build, an update or a `close` always finishes without a panic. So are which slots each machine claims (against a plain version, and the Maglev paper's example), that few slots move needlessly, that the hash is XXH64 and spreads connections evenly, and the two counts of pins.
+It's also only tested that a build, an update or a `close` always finishes without a panic. So are which slots each machine claims (against a plain version, and the Maglev paper's example), that few slots move needlessly, that the hash spreads connections evenly, and the two counts of pins.
 
 Two mistakes are checked at run time, and panic: asking `owner` for a slot that's outside the table, and giving `moved_slots` a table of another size.

@@ -14,7 +14,7 @@ const prime4: u64 = 0x85eb_ca77_c2b2_ae63
 const prime5: u64 = 0x27d4_eb2f_1656_67c5
 
 pub inline fn hash_of(connection: [u8]) -> u64 {
-  tested claim result == xxh.xxh64(connection)
+  claim result == xxh.xxh64(connection)
 
   if connection.size == ipv4_size { return hash_ipv4(connection) }
   if connection.size == ipv6_size { return hash_ipv6(connection) }
@@ -24,22 +24,28 @@ pub inline fn hash_of(connection: [u8]) -> u64 {
 inline fn hash_ipv4(connection: [u8]) -> u64 {
   require connection.size == ipv4_size
 
+  claim result == xxh.xxh64_spec(connection, 0)
+
   mixed = (prime5 +% ipv4_size) ^ absorb(0, connection.load_le64(0))
-  finish(mixed.rotate_left(27) *% prime1 +% prime4, connection[8..])
+  finish(rotated(mixed, 27) *% prime1 +% prime4, connection[8..])
 }
 
 inline fn hash_ipv6(connection: [u8]) -> u64 {
   require connection.size == ipv6_size
 
+  claim result == xxh.xxh64_spec(connection, 0)
+
   a = absorb(prime1 +% prime2, connection.load_le64(0))
   b = absorb(prime2, connection.load_le64(8))
   c = absorb(0, connection.load_le64(16))
   d = absorb(0 -% prime1, connection.load_le64(24))
-  sum = a.rotate_left(1) +% b.rotate_left(7) +% c.rotate_left(12) +% d.rotate_left(18)
-  finish(merge(merge(merge(merge(sum, a), b), c), d) +% ipv6_size, connection[32..])
+  sum = rotated(a, 1) +% rotated(b, 7) +% rotated(c, 12) +% rotated(d, 18)
+  mixed = merge(merge(merge(merge(sum, a), b), c), d) +% ipv6_size
+  prove xxh.xxh64_spec(connection, 0) == xxh.xxh64_spec(connection[32..], seed_for(mixed))
+  finish(mixed, connection[32..])
 }
 
-inline fn absorb(lane: u64, word: u64) -> u64 { (lane +% word *% prime2).rotate_left(31) *% prime1 }
+inline fn absorb(lane: u64, word: u64) -> u64 { rotated(lane +% word *% prime2, 31) *% prime1 }
 
 inline fn merge(hash: u64, lane: u64) -> u64 { (hash ^ absorb(0, lane)) *% prime1 +% prime4 }
 
@@ -47,9 +53,28 @@ inline fn merge(hash: u64, lane: u64) -> u64 { (hash ^ absorb(0, lane)) *% prime
 inline fn finish(start: u64, rest: [u8]) -> u64 {
   require rest.size == 5
 
-  var hash = (start ^ (u64(rest.load_le32(0)) *% prime1)).rotate_left(23) *% prime2 +% prime3
-  hash = (hash ^ (u64(rest[4]) *% prime5)).rotate_left(11) *% prime1
+  claim result == xxh.xxh64_spec(rest, seed_for(start))
+
+  var hash = rotated(start ^ (u64(rest.load_le32(0)) *% prime1), 23) *% prime2 +% prime3
+  hash = rotated(hash ^ (u64(rest[4]) *% prime5), 11) *% prime1
   hash = (hash ^ (hash >> 33)) *% prime2
   hash = (hash ^ (hash >> 29)) *% prime3
   hash ^ (hash >> 32)
+}
+
+// This compiles to one instruction, as `rotate_left` does. With that in its place, the prover can't
+// match these hashes with XXH64's specification.
+inline fn rotated(word: u64, bits: Int) -> u64 {
+  require 0 < bits < 64
+
+  (word <<% bits) | (word >> (64 - bits))
+}
+
+// The seed with which a message of five bytes begins in the state `start`.
+spec fn seed_for(start: u64) -> u64 {
+  opaque
+
+  claim result +% prime5 +% 5 == start
+
+  start -% prime5 -% 5
 }
