@@ -6,15 +6,16 @@
 // record, which is found by counting the bits before it. The few pins that don't get a record go in
 // a Map, so connections whose hashes collide, even on purpose, cost little more than a Map does.
 
+import ./records { KeySize, Records }
+
 // Connections of this size or more share one group, whose records have no room for them.
-const long_size = 64
+const long_size = records.max_key_size + 1
 
 // A group has at least this many cells for each pin, and under twice as many.
 const cells_per_pin = 16
 
-// A record is a connection and then a mark of two bytes. The mark is twice its machine's position
-// plus two, or 0 if the record is vacant. One is added if the cell has had pins in the Map.
-const mark_size = 2
+// A record's key is a connection. Its mark is twice its machine's position plus two, or 0 if the
+// record is vacant. One is added if the cell has had pins in the Map.
 const has_spilled: u16 = 1
 const max_marked_position = (1 << 15) - 2
 
@@ -27,7 +28,7 @@ pub type Pins {
 }
 
 // The number of `blocks` is a power of two, or 0.
-type Group { blocks: List<Block> = [], records: List<u8> = [] }
+type Group { blocks: List<Block> = [], records: Records }
 
 // This has a bit for each of 32 cells, and the number of records in earlier blocks.
 type Block { used: u32 = 0, records_before: u32 = 0 }
@@ -40,8 +41,8 @@ pub type Draft {
 }
 
 // A group's drafts are kept in pages, since growing one long list would need room for two copies.
-type DraftGroup { full_pages: List<Page> = [], last_page: Page = Page {} }
-type Page { hashes: List<u32> = [], records: List<u8> = [] }
+type DraftGroup { full_pages: List<Page> = [], last_page: Page }
+type Page { hashes: List<u32> = [], records: Records }
 
 const page_size = 1024
 
@@ -50,7 +51,7 @@ pub fn Draft.new(machine_count: Size) -> Draft { Draft { counts: List.filled(mac
 // Asks for a pin. A connection may be added again, with the same hash and position.
 pub inline fn Draft.add(edit self, connection: [u8], hash: u64, position: Int) {
   number = min(connection.size, long_size)
-  if number >= @groups.size { @groups.grow_to(number + 1, DraftGroup {}) }
+  if number >= @groups.size { add_groups(edit @groups, number) }
 
   var mark = has_spilled
   if connection.size < long_size and position <= max_marked_position {
@@ -62,14 +63,18 @@ pub inline fn Draft.add(edit self, connection: [u8], hash: u64, position: Int) {
   edit group = @groups[number]
   if group.last_page.hashes.size == page_size { group.turn_page() }
   group.last_page.hashes.push(u32.wrap(hash))
-  group.last_page.records.extend(connection[..key_size(connection.size)])
-  group.last_page.records.put_le16(mark)
+  group.last_page.records.push(connection[..key_size(connection.size)], mark)
+}
+
+fn add_groups(edit groups: List<DraftGroup>, last: Size) {
+  for number in groups.size..last + 1 {
+    groups.push(DraftGroup { last_page: Page { records: Records.blank(0, key_size(number)) } })
+  }
 }
 
 fn DraftGroup.turn_page(edit self) {
-  var blank = Page {}
+  var blank = Page { records: @last_page.records.with_same_room() }
   blank.hashes.reserve(page_size)
-  blank.records.reserve(@last_page.records.size)
   @full_pages.push(replace(edit @last_page, blank))
 }
 
@@ -78,7 +83,7 @@ fn spill(edit spilled: Map<List<u8>, Int>, edit counts: [Int], connection: [u8],
 }
 
 // How many of a connection's bytes its record has.
-inline fn key_size(size: Size) -> Size {
+inline fn key_size(size: Size) -> KeySize {
   if size < long_size { size } else { 0 }
 }
 
@@ -94,43 +99,42 @@ pub fn Pins.of(take draft: Draft) -> Pins {
   pins
 }
 
-fn Pins.lay_out(edit self, take draft: DraftGroup, size: Size) -> Group {
-  if draft.last_page.hashes.is_empty() { return Group {} }
+fn Pins.lay_out(edit self, take draft: DraftGroup, size: KeySize) -> Group {
+  if draft.last_page.hashes.is_empty() { return Group { records: Records.blank(0, size) } }
 
   var pages = take draft.full_pages
   pages.push(take draft.last_page)
-  var group = Group.with_cells_for(pages, size + mark_size)
+  var group = Group.with_cells_for(pages, size)
   for page in take pages { @place(page, edit group, size) }
   group
 }
 
 // Puts each drafted record in its cell, or spills it if that's taken.
-fn Pins.place(edit self, page: Page, edit group: Group, size: Size) {
-  stride = size + mark_size
+fn Pins.place(edit self, page: Page, edit group: Group, size: KeySize) {
   for i, hash in page.hashes {
-    drafted = page.records.chunk(i, stride)
-    edit record = group.records.chunk(group.rank(hash) else panic("its cell is in use"), stride)
-    mark = record.load_le16(size)
-    if marked_position(drafted.load_le16(size)) is some(position) {
+    rank = group.rank(hash) else panic("its cell is in use")
+    mark = group.records.mark(rank, size)
+    if marked_position(page.records.mark(i, size)) is some(position) {
       if mark == 0 {
-        record.copy_from(drafted)
+        group.records.copy_in(rank, size, page.records, i)
         @counts[position] += 1
         continue
       }
 
-      if marked_position(mark) is not none and same_bytes(record[..size], drafted[..size]) {
+      connection = page.records.key(i, size)
+      if marked_position(mark) is not none and group.records.has_key(rank, size, connection) {
         continue
       }
 
-      spill(edit @spilled, edit @counts, drafted[..size], position)
+      spill(edit @spilled, edit @counts, connection, position)
     }
 
-    record.store_le16(size, mark | has_spilled)
+    group.records.set_mark(rank, size, mark | has_spilled)
   }
 }
 
 // Returns a group with a vacant record for each cell that these drafts fall in.
-fn Group.with_cells_for(pages: [Page], stride: Size) -> Group {
+fn Group.with_cells_for(pages: [Page], size: KeySize) -> Group {
   cell_count = pages.sum(page => page.hashes.size) * cells_per_pin
   block_count = 1 << ((cell_count - 1) / 32).bit_width()
   var blocks = List.filled(block_count, Block {})
@@ -146,7 +150,7 @@ fn Group.with_cells_for(pages: [Page], stride: Size) -> Group {
     count += block.used.count_ones()
   }
 
-  Group { blocks, records: List.filled(count * stride, u8(0)) }
+  Group { blocks, records: Records.blank(count, size) }
 }
 
 // This uses the hash's low bits. The high ones choose the slot, and pins crowd into a few slots.
@@ -174,19 +178,16 @@ pub inline fn Pins.might_have(self, size: Size, hash: u64) -> Bool {
 // Starts to fetch the record that `get` would read.
 pub inline fn Pins.prefetch(self, size: Size, hash: u64) {
   group = @groups.get(min(size, long_size)) else return
-  stride = key_size(size) + mark_size
-  start = group.locate(u32.wrap(hash)).1 * stride
-  group.records.prefetch(start)
-  group.records.prefetch(start + stride - 1)
+  group.records.prefetch(group.locate(u32.wrap(hash)).1, key_size(size))
 }
 
 // Returns the position that a connection is pinned to.
 pub inline fn Pins.get(self, connection: [u8], hash: u64) -> Int? {
   group = try @groups.get(min(connection.size, long_size))
   size = key_size(connection.size)
-  record = group.records.chunk(try group.rank(u32.wrap(hash)), size + mark_size)
-  mark = record.load_le16(size)
-  if same_bytes(record[..size], connection) and marked_position(mark) is some(position) {
+  rank = try group.rank(u32.wrap(hash))
+  mark = group.records.mark(rank, size)
+  if group.records.has_key(rank, size, connection) and marked_position(mark) is some(position) {
     return position
   }
 
@@ -199,10 +200,9 @@ pub inline fn Pins.remove(edit self, connection: [u8], hash: u64) {
   edit group = @groups.get(min(connection.size, long_size)) else return
   size = key_size(connection.size)
   rank = group.rank(u32.wrap(hash)) else return
-  edit record = group.records.chunk(rank, size + mark_size)
-  mark = record.load_le16(size)
-  if same_bytes(record[..size], connection) and marked_position(mark) is some(position) {
-    record.store_le16(size, mark & has_spilled)
+  mark = group.records.mark(rank, size)
+  if group.records.has_key(rank, size, connection) and marked_position(mark) is some(position) {
+    group.records.set_mark(rank, size, mark & has_spilled)
     @counts[position] -= 1
   } else if (mark & has_spilled) != 0 and @spilled.swap_remove(connection) is some(position) {
     @counts[position] -= 1
@@ -213,23 +213,11 @@ pub fn Pins.count(self) -> Int { @counts.sum() }
 
 pub fn Pins.count_at(self, position: Int) -> Int { @counts[position] }
 
-// This is `a == b`, with no call and just one branch where the size is a constant.
-inline fn same_bytes(a: [u8], b: [u8]) -> Bool {
-  if a.size != b.size or a.size < 8 { return a == b }
-
-  last = a.size - 8
-  var difference = a.load_le64(last) ^ b.load_le64(last)
-  for at in 0..last by 8 { difference |= a.load_le64(at) ^ b.load_le64(at) }
-  difference == 0
-}
-
 // Lists every pin, for claims.
 pub spec fn Pins.list(self) -> [([u8], Int)] {
   recorded = range_list(0, min(@groups.size, long_size)).flat_map(size => {
-    records = @groups[size].records
-    range_list(0, records.size / (size + mark_size)).filter_map(rank => {
-      record = records.chunk(rank, size + mark_size)
-      (record[..size], try marked_position(record.load_le16(size)))
+    @groups[size].records.list.filter_map(record => {
+      (record.key[..], try marked_position(record.mark))
     })
   })
 

@@ -36,7 +36,7 @@ fn main() {
     once = timing.inputs([growth])
     report = timing.run((edit bench) => {
       bench.time("{growth.name}: route", packets, connection => grown.route(connection)?.weight)
-      bench.time("{growth.name}: update", once, input => input.after())
+      bench.time("{growth.name}: update", once, input => input.after().pin_count())
     })
 
     Console.print(report.text())
