@@ -6,13 +6,11 @@
 // record, which is found by counting the bits before it. The few pins that don't get a record go in
 // a Map, so connections whose hashes collide, even on purpose, cost little more than a Map does.
 
+import ./cells { Cells }
 import ./records { KeySize, Records }
 
 // Connections of this size or more share one group, whose records have no room for them.
 const long_size = records.max_key_size + 1
-
-// A group has at least this many cells for each pin, and under twice as many.
-const cells_per_pin = 16
 
 // A record's key is a connection. Its mark is twice its machine's position plus two, or 0 if the
 // record is vacant. One is added if the cell has had pins in the Map.
@@ -27,11 +25,7 @@ pub type Pins {
   counts: List<Int>,
 }
 
-// The number of `blocks` is a power of two, or 0.
-type Group { blocks: List<Block> = [], records: Records }
-
-// This has a bit for each of 32 cells, and the number of records in earlier blocks.
-type Block { used: u32 = 0, records_before: u32 = 0 }
+type Group { cells: Cells, records: Records }
 
 // The pins that an update has asked for so far. `counts` only has those that are in `spilled`.
 pub type Draft {
@@ -100,11 +94,14 @@ pub fn Pins.of(take draft: Draft) -> Pins {
 }
 
 fn Pins.lay_out(edit self, take draft: DraftGroup, size: KeySize) -> Group {
-  if draft.last_page.hashes.is_empty() { return Group { records: Records.blank(0, size) } }
+  if draft.last_page.hashes.is_empty() {
+    return Group { cells: Cells.empty(), records: Records.blank(0, size) }
+  }
 
   var pages = take draft.full_pages
   pages.push(take draft.last_page)
-  var group = Group.with_cells_for(pages, size)
+  cells = Cells.of(pages.map(page => page.hashes[..]))
+  var group = Group { records: Records.blank(cells.count(), size), cells }
   for page in take pages { @place(page, edit group, size) }
   group
 }
@@ -112,7 +109,7 @@ fn Pins.lay_out(edit self, take draft: DraftGroup, size: KeySize) -> Group {
 // Puts each drafted record in its cell, or spills it if that's taken.
 fn Pins.place(edit self, page: Page, edit group: Group, size: KeySize) {
   for i, hash in page.hashes {
-    rank = group.rank(hash) else panic("its cell is in use")
+    rank = group.cells.rank(hash) else panic("its cell is in use")
     mark = group.records.mark(rank, size)
     if marked_position(page.records.mark(i, size)) is some(position) {
       if mark == 0 {
@@ -133,59 +130,23 @@ fn Pins.place(edit self, page: Page, edit group: Group, size: KeySize) {
   }
 }
 
-// Returns a group with a vacant record for each cell that these drafts fall in.
-fn Group.with_cells_for(pages: [Page], size: KeySize) -> Group {
-  cell_count = pages.sum(page => page.hashes.size) * cells_per_pin
-  block_count = 1 << ((cell_count - 1) / 32).bit_width()
-  var blocks = List.filled(block_count, Block {})
-  for page in pages {
-    for hash in page.hashes {
-      blocks[block_of(hash, block_count)].used |= u32(1) << Int(hash & 31)
-    }
-  }
-
-  var count = 0
-  for edit block in blocks {
-    block.records_before = u32(count)
-    count += block.used.count_ones()
-  }
-
-  Group { blocks, records: Records.blank(count, size) }
-}
-
-// This uses the hash's low bits. The high ones choose the slot, and pins crowd into a few slots.
-inline fn block_of(hash: u32, block_count: Size) -> Int { Int(hash >> 5) & (block_count - 1) }
-
-// Returns whether a hash's cell is in use, and if so, which record it has. A block's records are in
-// order from its highest cell down.
-inline fn Group.locate(self, hash: u32) -> (Bool, Int) {
-  block = @blocks.get(block_of(hash, @blocks.size)) else return (false, 0)
-  from_cell = block.used >> Int(hash & 31)
-  ((from_cell & 1) != 0, Int(block.records_before) + from_cell.count_ones() - 1)
-}
-
-inline fn Group.rank(self, hash: u32) -> Int? {
-  (is_used, rank) = @locate(hash)
-  if is_used { rank } else { none }
-}
-
 // If this is false, no connection with this size and hash is pinned.
 pub inline fn Pins.might_have(self, size: Size, hash: u64) -> Bool {
   group = @groups.get(min(size, long_size)) else return false
-  group.locate(u32.wrap(hash)).0
+  group.cells.locate(u32.wrap(hash)).0
 }
 
 // Starts to fetch the record that `get` would read.
 pub inline fn Pins.prefetch(self, size: Size, hash: u64) {
   group = @groups.get(min(size, long_size)) else return
-  group.records.prefetch(group.locate(u32.wrap(hash)).1, key_size(size))
+  group.records.prefetch(group.cells.locate(u32.wrap(hash)).1, key_size(size))
 }
 
 // Returns the position that a connection is pinned to.
 pub inline fn Pins.get(self, connection: [u8], hash: u64) -> Int? {
   group = try @groups.get(min(connection.size, long_size))
   size = key_size(connection.size)
-  rank = try group.rank(u32.wrap(hash))
+  rank = try group.cells.rank(u32.wrap(hash))
   mark = group.records.mark(rank, size)
   if group.records.has_key(rank, size, connection) and marked_position(mark) is some(position) {
     return position
@@ -199,7 +160,7 @@ pub inline fn Pins.get(self, connection: [u8], hash: u64) -> Int? {
 pub inline fn Pins.remove(edit self, connection: [u8], hash: u64) {
   edit group = @groups.get(min(connection.size, long_size)) else return
   size = key_size(connection.size)
-  rank = group.rank(u32.wrap(hash)) else return
+  rank = group.cells.rank(u32.wrap(hash)) else return
   mark = group.records.mark(rank, size)
   if group.records.has_key(rank, size, connection) and marked_position(mark) is some(position) {
     group.records.set_mark(rank, size, mark & has_spilled)
