@@ -1,9 +1,10 @@
 // Keeps open connections on their machines while the table changes under them.
 import bitset { BitSet }
 
+import ./drafts { Draft }
 import ./hashing { hash_of, ipv4_size, ipv6_size }
 import ./lookup { InvalidSize, SlotTable }
-import ./pins { Draft, Pins }
+import ./pins { Pins }
 import ./roster { DuplicateName, Machine }
 
 pub type Balancer {
@@ -12,10 +13,10 @@ pub type Balancer {
   // with the position of its own machine in `slots.machines`.
   pins: Pins,
 }
-  tested claim every (connection, position) in @pins.list() {
-    0 <= position < @slots.machines.size
-      and @pins.get(connection, hash_of(connection)) == position
-      and @slots.owner_position(@slots.slot_of(connection)) != position
+  tested claim every connection, pin in @pins.all() {
+    0 <= pin.position < @slots.machines.size
+      and pin.hash == hash_of(connection)
+      and @slots.owner_position(@slots.slot_of(connection)) != pin.position
   }
 
 // What an update did.
@@ -82,7 +83,7 @@ pub fn Balancer.update(edit self, machines: [Machine], open: [[u8]]) -> Change f
   }
 
   tested claim if succeeds {
-    every (pinned, _) in @pins.list() { open.has(pinned) }
+    every pinned, _ in @pins.all() { open.has(pinned) }
   }
 
   claim if succeeds {
@@ -196,9 +197,7 @@ pub fn Balancer.pinned_to(self, name: Str) -> Int {
   @pins.count_at(position)
 }
 
-spec fn Balancer.is_pinned(self, connection: [u8]) -> Bool {
-  @pins.list().any(((pinned, _)) => pinned == connection)
-}
+spec fn Balancer.is_pinned(self, connection: [u8]) -> Bool { @pins.all().has(connection) }
 
 // Whether a connection has a machine, and no machine in `next` has that name.
 pub spec fn Balancer.loses_machine(self, connection: [u8], next: SlotTable) -> Bool {

@@ -5,146 +5,203 @@
 // one bit is usually enough to say that a connection isn't pinned. Each cell that's in use has one
 // record, which is found by counting the bits before it. The few pins that don't get a record go in
 // a Map, so connections whose hashes collide, even on purpose, cost little more than a Map does.
-
 import ./cells { Cells }
+import ./drafts { Draft, DraftGroup, Page }
+import ./ledger { Ledger, Pin, PinMap, is_part_of, max_pins, part_is_smaller }
+import ./marks { fits_in_a_record, group_of, has_spilled, key_size, marked_position }
 import ./records { KeySize, Records }
 
-// Connections of this size or more share one group, whose records have no room for them.
-const long_size = records.max_key_size + 1
+part proofs/pins
 
-// A record's key is a connection. Its mark is twice its machine's position plus two, or 0 if the
-// record is vacant. One is added if the cell has had pins in the Map.
-const has_spilled: u16 = 1
-const max_marked_position = (1 << 15) - 2
-
-// A machine is given by its position in the table's list.
-pub type Pins {
-  groups: List<Group> = [],
-  spilled: Map<List<u8>, Int> = Map(),
-  // How many pins each machine has.
-  counts: List<Int>,
-}
+// Each pin in the ledger can be found, and no record has any other.
+pub type Pins { groups: List<Group>, ledger: Ledger }
+  claim every number, group in @groups { group.has_only(@ledger, number) }
+  claim every connection, pin in @ledger.pins {
+    @groups.get(group_of(connection.size)) is some(group) and group.finds(pin, @ledger)
+  }
 
 type Group { cells: Cells, records: Records }
-
-// The pins that an update has asked for so far. `counts` only has those that are in `spilled`.
-pub type Draft {
-  groups: List<DraftGroup> = [],
-  spilled: Map<List<u8>, Int> = Map(),
-  counts: List<Int>,
-}
-
-// A group's drafts are kept in pages, since growing one long list would need room for two copies.
-type DraftGroup { full_pages: List<Page> = [], last_page: Page }
-type Page { hashes: List<u32> = [], records: Records }
-
-const page_size = 1024
-
-pub fn Draft.new(machine_count: Size) -> Draft { Draft { counts: List.filled(machine_count, 0) } }
-
-// Asks for a pin. A connection may be added again, with the same hash and position.
-pub inline fn Draft.add(edit self, connection: [u8], hash: u64, position: Int) {
-  number = min(connection.size, long_size)
-  if number >= @groups.size { add_groups(edit @groups, number) }
-
-  var mark = has_spilled
-  if connection.size < long_size and position <= max_marked_position {
-    mark = u16(2 * position + 2)
-  } else {
-    spill(edit @spilled, edit @counts, connection, position)
-  }
-
-  edit group = @groups[number]
-  if group.last_page.hashes.size == page_size { group.turn_page() }
-  group.last_page.hashes.push(u32.wrap(hash))
-  group.last_page.records.push(connection[..key_size(connection.size)], mark)
-}
-
-fn add_groups(edit groups: List<DraftGroup>, last: Size) {
-  for number in groups.size..last + 1 {
-    groups.push(DraftGroup { last_page: Page { records: Records.blank(0, key_size(number)) } })
-  }
-}
-
-fn DraftGroup.turn_page(edit self) {
-  var blank = Page { records: @last_page.records.with_same_room() }
-  blank.hashes.reserve(page_size)
-  @full_pages.push(replace(edit @last_page, blank))
-}
-
-fn spill(edit spilled: Map<List<u8>, Int>, edit counts: [Int], connection: [u8], position: Int) {
-  if spilled.put(connection, position) is none { counts[position] += 1 }
-}
-
-// How many of a connection's bytes its record has.
-inline fn key_size(size: Size) -> KeySize {
-  if size < long_size { size } else { 0 }
-}
-
-inline fn marked_position(mark: u16) -> Int? {
-  if mark < 2 { none } else { Int(mark >> 1) - 1 }
-}
+  claim @records.list.size == @cells.count()
 
 pub fn Pins.of(take draft: Draft) -> Pins {
-  Draft { groups, spilled, counts } = take draft
-  var pins = Pins { spilled, counts }
-  for size, group in take groups { pins.groups.push(pins.lay_out(group, key_size(size))) }
+  claim result.all() == old draft.pins
+  claim result.machine_count() == (old draft).ledger.machine_count()
 
-  pins
+  spec start = draft
+  wanted = draft.pins
+  (drafted, taken) = draft.into_parts()
+  var groups = List<Group>(), ledger = taken
+  for number, group in take drafted {
+    invariant groups.size == number and ledger.machine_count() == start.ledger.machine_count()
+    invariant is_on_the_way(ledger, wanted) and has_no_records(ledger, number)
+    invariant every earlier, done in groups { done.has_only(ledger, earlier) }
+    invariant every connection, pin in wanted {
+      if groups.get(group_of(connection.size)) is some(done) { done.finds(pin, ledger) }
+    }
+
+    groups.push(Group.of(group, number, edit ledger, wanted))
+  }
+
+  Pins { groups, ledger }
 }
 
-fn Pins.lay_out(edit self, take draft: DraftGroup, size: KeySize) -> Group {
-  if draft.last_page.hashes.is_empty() {
+// Lays out one group's drafts, and enters them in the ledger.
+fn Group.of(
+  take draft: DraftGroup,
+  number: Size,
+  edit ledger: Ledger,
+  wanted: ProofOnly<PinMap>,
+) -> Group {
+  proved require is_on_the_way(ledger, wanted), draft.key_size() == key_size(number)
+  proved require every pin: Pin { draft.has(pin) == is_wanted(pin, number, wanted) }
+  proved require number <= marks.long_size, has_no_records(ledger, number)
+
+  claim is_on_the_way(ledger, wanted) and keeps_other_groups(old ledger, ledger, number)
+  claim result.has_only(ledger, number)
+  claim every connection, pin in wanted {
+    if group_of(connection.size) == number { result.finds(pin, ledger) }
+  }
+
+  size = key_size(number)
+  if draft.is_empty() {
     return Group { cells: Cells.empty(), records: Records.blank(0, size) }
   }
 
-  var pages = take draft.full_pages
-  pages.push(take draft.last_page)
-  cells = Cells.of(pages.map(page => page.hashes[..]))
+  pages = draft.into_pages()
+  hashes = pages.map(page => page.hashes[..])
+  proof sum_bounds(hashes, page => page.size, 0, drafts.page_size)
+  cells = Cells.of(hashes)
   var group = Group { records: Records.blank(cells.count(), size), cells }
-  for page in take pages { @place(page, edit group, size) }
+  spec all = pages
+  spec blank = group
+  spec start = ledger
+  for done, page in take pages {
+    invariant identical(group.cells, blank.cells) and group.is_filling(ledger, number, wanted)
+    invariant keeps_other_groups(start, ledger, number)
+    invariant every earlier in all[..done] {
+      every pin in earlier.pins { group.finds(pin, ledger) }
+    }
+
+    group.place_all(page, size, edit ledger, proof_only(number), wanted)
+  }
+
   group
 }
 
-// Puts each drafted record in its cell, or spills it if that's taken.
-fn Pins.place(edit self, page: Page, edit group: Group, size: KeySize) {
-  for i, hash in page.hashes {
-    rank = group.cells.rank(hash) else panic("its cell is in use")
-    mark = group.records.mark(rank, size)
-    if marked_position(page.records.mark(i, size)) is some(position) {
-      if mark == 0 {
-        group.records.copy_in(rank, size, page.records, i)
-        @counts[position] += 1
-        continue
-      }
+fn Group.place_all(
+  edit self,
+  page: Page,
+  size: KeySize,
+  edit ledger: Ledger,
+  number: ProofOnly<Size>,
+  wanted: ProofOnly<PinMap>,
+) {
+  proved require @is_filling(ledger, number, wanted)
+  proved require size == key_size(number), size == page.records.key_size
+  proved require every pin in page.pins { is_wanted(pin, number, wanted) }
+  proved require every hash in page.hashes { @cells.rank_of(hash) is not none }
 
-      connection = page.records.key(i, size)
-      if marked_position(mark) is not none and group.records.has_key(rank, size, connection) {
-        continue
-      }
+  claim identical(@cells, old @cells) and @is_filling(ledger, number, wanted)
+  claim keeps_other_groups(old ledger, ledger, number)
+  claim every pin in page.pins { @finds(pin, ledger) }
+  claim every pin: Pin {
+    if (old self).finds(pin, old ledger) { @finds(pin, ledger) }
+  }
 
-      spill(edit @spilled, edit @counts, connection, position)
+  spec (before, start) = (self, ledger)
+  for i in 0..page.hashes.size {
+    invariant identical(@cells, before.cells) and @is_filling(ledger, number, wanted)
+    invariant keeps_other_groups(start, ledger, number)
+    invariant every pin in page.pins[..i] { @finds(pin, ledger) }
+    invariant every pin: Pin {
+      if before.finds(pin, start) { @finds(pin, ledger) }
     }
 
-    group.records.set_mark(rank, size, mark | has_spilled)
+    @place(page, i, size, edit ledger, number, wanted)
   }
+}
+
+// Puts a drafted record in its cell, or spills it if that's taken.
+inline fn Group.place(
+  edit self,
+  page: Page,
+  i: Size,
+  size: KeySize,
+  edit ledger: Ledger,
+  number: ProofOnly<Size>,
+  wanted: ProofOnly<PinMap>,
+) {
+  proved require @is_filling(ledger, number, wanted)
+  proved require size == key_size(number), size == page.records.key_size
+  proved require i < page.pins.size and is_wanted(page.pins[i], number, wanted)
+  proved require @cells.rank_of(page.hashes[i]) is not none
+
+  claim identical(@cells, old @cells) and @is_filling(ledger, number, wanted)
+  claim keeps_other_groups(old ledger, ledger, number)
+  claim @finds(page.pins[i], ledger)
+  claim every pin: Pin {
+    if (old self).finds(pin, old ledger) { @finds(pin, ledger) }
+  }
+
+  spec pin = page.pins[i]
+  proof if not ledger.pins.has(pin.connection) {
+    part_is_smaller(ledger.pins, wanted, pin.connection)
+  }
+
+  rank = @cells.rank(page.hashes[i]) else never
+  mark = @records.mark(rank, size)
+  if marked_position(page.records.mark(i, size)) is some(position) {
+    if mark == 0 {
+      @records.copy_in(rank, size, page.records, i)
+      ledger.add_recorded(position, proof_only(pin))
+      return
+    }
+
+    connection = page.records.key(i, size)
+    if marked_position(mark) is not none and @records.has_key(rank, size, connection) { return }
+    ledger.spill(connection, position, proof_only(pin))
+  }
+
+  prove @has_only(ledger, number) and ledger.spilled.has(pin.connection)
+  prove marked_position(mark | has_spilled) == marked_position(mark)
+  prove ((mark | has_spilled) & has_spilled) != 0
+  spec unmarked = self
+  @records.set_mark(rank, size, mark | has_spilled)
+  prove @has_only(ledger, number)
+  prove every other: Pin {
+    if unmarked.finds(other, ledger) { @finds(other, ledger) }
+  }
+
+  prove every other: Pin {
+    if (old self).finds(other, old ledger) { @finds(other, ledger) }
+  }
+
+  prove @finds(pin, ledger)
 }
 
 // If this is false, no connection with this size and hash is pinned.
 pub inline fn Pins.might_have(self, size: Size, hash: u64) -> Bool {
-  group = @groups.get(min(size, long_size)) else return false
+  claim every connection, pin in @all() {
+    if connection.size == size and pin.hash == hash { result }
+  }
+
+  group = @groups.get(group_of(size)) else return false
   group.cells.locate(u32.wrap(hash)).0
 }
 
 // Starts to fetch the record that `get` would read.
 pub inline fn Pins.prefetch(self, size: Size, hash: u64) {
-  group = @groups.get(min(size, long_size)) else return
+  group = @groups.get(group_of(size)) else return
   group.records.prefetch(group.cells.locate(u32.wrap(hash)).1, key_size(size))
 }
 
 // Returns the position that a connection is pinned to.
 pub inline fn Pins.get(self, connection: [u8], hash: u64) -> Int? {
-  group = try @groups.get(min(connection.size, long_size))
+  proved require @agrees_on_hash(connection, hash)
+
+  claim result == @all().get(connection)?.position
+
+  group = try @groups.get(group_of(connection.size))
   size = key_size(connection.size)
   rank = try group.cells.rank(u32.wrap(hash))
   mark = group.records.mark(rank, size)
@@ -153,34 +210,49 @@ pub inline fn Pins.get(self, connection: [u8], hash: u64) -> Int? {
   }
 
   if (mark & has_spilled) == 0 { return none }
-  try @spilled.get(connection)
+  try @ledger.spilled.get(connection)
 }
 
 // Drops a connection's pin, if it has one.
 pub inline fn Pins.remove(edit self, connection: [u8], hash: u64) {
-  edit group = @groups.get(min(connection.size, long_size)) else return
+  proved require @agrees_on_hash(connection, hash)
+
+  claim @all() == (old self).all().without(connection)
+  claim @machine_count() == (old self).machine_count()
+
+  edit group = @groups.get(group_of(connection.size)) else return
   size = key_size(connection.size)
   rank = group.cells.rank(u32.wrap(hash)) else return
   mark = group.records.mark(rank, size)
   if group.records.has_key(rank, size, connection) and marked_position(mark) is some(position) {
     group.records.set_mark(rank, size, mark & has_spilled)
-    @counts[position] -= 1
-  } else if (mark & has_spilled) != 0 and @spilled.swap_remove(connection) is some(position) {
-    @counts[position] -= 1
+    @ledger.remove_recorded(connection, position)
+  } else if (mark & has_spilled) != 0 {
+    @ledger.remove_spilled(connection)
   }
 }
 
-pub fn Pins.count(self) -> Int { @counts.sum() }
+pub fn Pins.count(self) -> Int {
+  claim result == @all().size()
 
-pub fn Pins.count_at(self, position: Int) -> Int { @counts[position] }
+  @ledger.total()
+}
 
-// Lists every pin, for claims.
-pub spec fn Pins.list(self) -> [([u8], Int)] {
-  recorded = range_list(0, min(@groups.size, long_size)).flat_map(size => {
-    @groups[size].records.list.filter_map(record => {
-      (record.key[..], try marked_position(record.mark))
-    })
-  })
+pub fn Pins.count_at(self, position: Int) -> Int {
+  proved require 0 <= position < @machine_count()
 
-  recorded + @spilled.keys().map(connection => (connection[..], @spilled[connection]))
+  claim result == ledger.count_at(@all(), position)
+
+  @ledger.count_at(position)
+}
+
+// The claims above are written in these terms.
+
+pub spec fn Pins.all(self) -> PinMap { @ledger.pins }
+
+pub spec fn Pins.machine_count(self) -> Int { @ledger.machine_count() }
+
+// Whether a connection has no pin, or has one that was added with this hash.
+pub spec fn Pins.agrees_on_hash(self, connection: [u8], hash: u64) -> Bool {
+  @all().get(connection) is none or @all().get(connection)?.hash == hash
 }

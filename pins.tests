@@ -1,4 +1,6 @@
+import ./drafts { page_size }
 import ./hashing
+import ./marks { long_size, max_marked_position }
 
 // Returns the pins for these connections, each of which is at the position that its first byte
 // says.
@@ -86,6 +88,7 @@ test "pins are kept when their drafts fill several pages" {
   connections = List.filled_by(count, i => copy u32(i).le_bytes()[..])
   pins = pins_of(connections, hashing.hash_of)
   expect pins.count() == count
+  expect pins.ledger.spilled.size < count / 16  // More would be right, but slow.
   for connection in connections {
     expect pins.get(connection, hashing.hash_of(connection)) == position_of(connection)
   }
