@@ -2,10 +2,13 @@
 import bitset { BitSet }
 
 import ./drafts { Draft }
-import ./hashing { hash_of, ipv4_size, ipv6_size }
+import ./hashing { hash_of, ipv4_size, ipv6_size, true_hash }
+import ./ledger { Pin }
 import ./lookup { InvalidSize, SlotTable }
 import ./pins { Pins }
 import ./roster { DuplicateName, Machine }
+
+part proofs/balancer
 
 pub type Balancer {
   pub readonly slots: SlotTable,
@@ -13,10 +16,9 @@ pub type Balancer {
   // with the position of its own machine in `slots.machines`.
   pins: Pins,
 }
-  tested claim every connection, pin in @pins.all() {
-    0 <= pin.position < @slots.machines.size
-      and pin.hash == hash_of(connection)
-      and @slots.owner_position(@slots.slot_of(connection)) != pin.position
+  claim @pins.machine_count() == @slots.machines.size
+  claim every connection, pin in @pins.all() {
+    pin.hash == true_hash(connection) and pin.position != @slots.chosen_position(connection)
   }
 
 // What an update did.
@@ -45,8 +47,9 @@ pub fn Balancer.new(machines: [Machine], size: Int = lookup.default_size) -> Bal
 pub inline fn Balancer.route(self, connection: [u8]) -> read Machine? {
   claim if result is some(machine) { @slots.machines.has(machine) }
   claim if result is none { @slots.machines.all(machine => machine.weight == 0) }
-  tested claim @is_pinned(connection) == (result != @slots.choose(connection))
-  tested claim never panics
+  claim @is_pinned(connection) == (result != @slots.choose(connection))
+  claim result == @slots.machine_at(@home(connection))
+  claim never panics
   claim never allocates
 
   // The usual sizes each get their own copy of the lookup, in which the size is a constant.
@@ -62,12 +65,22 @@ pub inline fn Balancer.route(self, connection: [u8]) -> read Machine? {
 }
 
 inline fn Balancer.position_of(self, connection: [u8]) -> Int? {
+  claim result == @home(connection)
+
   @position_by_hash(connection, hash_of(connection))
 }
 
-fn Balancer.position_of_other(self, connection: [u8]) -> Int? { @position_of(connection) }
+fn Balancer.position_of_other(self, connection: [u8]) -> Int? {
+  claim result == @home(connection)
+
+  @position_of(connection)
+}
 
 inline fn Balancer.position_by_hash(self, connection: [u8], hash: u64) -> Int? {
+  proved require hash == true_hash(connection)
+
+  claim result == @home(connection)
+
   @pins.get(connection, hash) else @slots.owner_position(@slots.slot_of_hash(hash))
 }
 
@@ -78,11 +91,11 @@ pub fn Balancer.update(edit self, machines: [Machine], open: [[u8]]) -> Change f
   claim if fails { identical(self, old self) }
   claim if succeeds { @slots == (old @slots).with_machines(machines) }
   claim if succeeds { is_permutation(@slots.machines, machines) }
-  tested claim if succeeds {
+  claim if succeeds {
     every connection in open { @carries_over(connection, old self) }
   }
 
-  tested claim if succeeds {
+  claim if succeeds {
     every pinned, _ in @pins.all() { open.has(pinned) }
   }
 
@@ -90,27 +103,23 @@ pub fn Balancer.update(edit self, machines: [Machine], open: [[u8]]) -> Change f
     result.previous == old @slots and result.moved_slots == (old @slots).moved_slots(@slots)
   }
 
-  tested claim if succeeds {
+  claim if succeeds {
     result.stranded == open.filter(connection => (old self).loses_machine(connection, @slots))
   }
 
   next = @slots.with_machines(machines)
   moved_slots = @slots.moved_slots(next)
-  var moved = BitSet.new()
-  for slot in reverse moved_slots { moved.add(slot) }  // The highest is first, so it grows once.
-
-  var handover = Handover {
-    new_positions: roster.positions_in(@slots.machines, next.machines),
-    draft: Draft.new(machines.size),
-  }
-
-  handover.add_all(open, self, next, moved)
-  Handover { draft, stranded, .. } = take handover
+  Handover { draft, stranded, .. } = Handover.of(open, self, next, moved_slots)
 
   // The old pins are freed before the new ones are laid out.
+  spec before = self
   @pins = Pins.of(Draft.new(0))
   @pins = Pins.of(draft)
-  Change { previous: replace(edit @slots, next), moved_slots, stranded }
+  prove before.needs(@pins.all(), open, next)
+  prove every connection, pin in @pins.all() { pin.position != next.chosen_position(connection) }
+  previous = replace(edit @slots, next)
+  proof keeps_every_connection(before, self, open)
+  Change { previous, moved_slots, stranded }
 }
 
 // What an update has decided for the open connections that it has seen so far.
@@ -127,44 +136,138 @@ const batch_size = 256
 // How many connections ahead to ask for, since they may be anywhere in the caller's memory.
 const prefetch_distance = 24
 
-fn Handover.add_all(edit self, open: [[u8]], before: Balancer, next: SlotTable, moved: BitSet) {
+fn Handover.of(open: [[u8]], before: Balancer, next: SlotTable, moved_slots: [Int]) -> Handover {
+  proved require next.size == before.slots.size
+  proved require every slot in moved_slots { slot >= 0 }
+  proved require every slot in 0..next.size {
+    if before.slots.changes_hands(slot, next) { moved_slots.has(slot) }
+  }
+
+  claim result.covers(open, before, next)
+
+  var moved = BitSet.new()
+  for i, slot in reverse moved_slots {  // The highest is first, so it grows once.
+    invariant every added in moved_slots[i..] { moved.has(added) }
+
+    moved.add(slot)
+  }
+
+  var handover = Handover {
+    new_positions: roster.positions_in(before.slots.machines, next.machines),
+    draft: Draft.new(next.machines.size),
+  }
+
   var hashes = [u64(0); batch_size], unsettled = [u8(0); batch_size]
   for start in 0..open.size by batch_size {
+    invariant handover.covers(open[..start], before, next)
+
     batch = open[start..].first_items(batch_size)
-    for i, connection in batch {
-      if open.get(start + i + prefetch_distance) is some(later) {
-        later.prefetch(0)
-        later.prefetch(later.size - 1)
-      }
-
-      hashes[i] = hash_of(connection)
-    }
-
-    // Most connections have no pin and a slot that hasn't moved, and there's nothing to do for
-    // those. The rest are picked out without a branch, which would be hard to predict.
-    var count = 0
-    for i, connection in batch {
-      might_be_pinned = before.pins.might_have(connection.size, hashes[i])
-      unsettled[count] = u8(i)
-      count += Int(might_be_pinned | moved.has(next.slot_of_hash(hashes[i])))
-    }
-
+    hash_batch(open[start..], edit hashes)
+    count = before.find_unsettled(batch, hashes, next, moved, edit unsettled)
     for i in unsettled[..count] { before.pins.prefetch(batch[i].size, hashes[i]) }
-    for i in unsettled[..count] {
-      connection = batch[i]
-      if connection.size == ipv4_size {
-        @add(connection[..ipv4_size], hashes[i], before, next)
-      } else if connection.size == ipv6_size {
-        @add(connection[..ipv6_size], hashes[i], before, next)
-      } else {
-        @add(connection, hashes[i], before, next)
-      }
+    handover.add_batch(proof_only(open[..start]), batch, hashes, unsettled[..count], before, next)
+    prove open[..start] + batch == open[..start + batch.size]
+  }
+
+  handover
+}
+
+// Hashes the first batch of these connections.
+inline fn hash_batch(rest: [[u8]], edit hashes: [u64; batch_size]) {
+  claim every i in 0..min(rest.size, batch_size) { hashes[i] == true_hash(rest[i]) }
+
+  for i, connection in rest.first_items(batch_size) {
+    invariant every earlier in 0..i { hashes[earlier] == true_hash(rest[earlier]) }
+
+    if rest.get(i + prefetch_distance) is some(later) {
+      later.prefetch(0)
+      later.prefetch(later.size - 1)
     }
+
+    hashes[i] = hash_of(connection)
   }
 }
 
+// Most connections have no pin and a slot that hasn't moved, and there's nothing to do for those.
+// This lists the rest and counts them, without a branch, which would be hard to predict.
+inline fn Balancer.find_unsettled(
+  self,
+  batch: [[u8]],
+  hashes: [u64; batch_size],
+  next: SlotTable,
+  moved: BitSet,
+  edit unsettled: [u8; batch_size],
+) -> Size {
+  proved require are_hashes_of(hashes, batch), next.size == @slots.size
+  proved require every slot in 0..next.size {
+    if @slots.changes_hands(slot, next) { moved.has(slot) }
+  }
+
+  claim result <= batch.size and @skips_only_settled(unsettled[..result], batch, next)
+
+  var count = 0
+  for i, connection in batch {
+    invariant 0 <= count <= i and @skips_only_settled(unsettled[..count], batch[..i], next)
+
+    might_be_pinned = @pins.might_have(connection.size, hashes[i])
+    has_moved = moved.has(next.slot_of_hash(hashes[i]))
+    proof if not might_be_pinned and not has_moved { stays_settled(self, connection, next) }
+    unsettled[count] = u8(i)
+    count += Int(might_be_pinned | has_moved)
+  }
+
+  count
+}
+
+inline fn Handover.add_batch(
+  edit self,
+  seen: ProofOnly<List<[u8]>>,
+  batch: [[u8]],
+  hashes: [u64; batch_size],
+  unsettled: [u8],
+  before: Balancer,
+  next: SlotTable,
+) {
+  proved require @covers(seen, before, next), seen.size + batch.size <= ledger.max_pins
+  proved require are_hashes_of(hashes, batch), before.skips_only_settled(unsettled, batch, next)
+
+  claim @covers(seen + batch, before, next)
+
+  for done, i in unsettled {
+    invariant @covers(seen + batch[..after(unsettled, done)], before, next)
+
+    spec earlier = seen + batch[..i]
+    proof skip_settled(self, seen, batch, after(unsettled, done), i, before, next)
+    connection = batch[i]
+    if connection.size == ipv4_size {
+      @add(proof_only(earlier), connection[..ipv4_size], hashes[i], before, next)
+    } else if connection.size == ipv6_size {
+      @add(proof_only(earlier), connection[..ipv6_size], hashes[i], before, next)
+    } else {
+      @add(proof_only(earlier), connection, hashes[i], before, next)
+    }
+
+    prove earlier + [connection] == seen + batch[..i + 1]
+  }
+
+  proof skip_settled(self, seen, batch, after(unsettled, unsettled.size), batch.size, before, next)
+}
+
 // Keeps a connection on its machine, with a pin only if it needs one.
-inline fn Handover.add(edit self, connection: [u8], hash: u64, before: Balancer, next: SlotTable) {
+inline fn Handover.add(
+  edit self,
+  seen: ProofOnly<List<[u8]>>,
+  connection: [u8],
+  hash: u64,
+  before: Balancer,
+  next: SlotTable,
+) {
+  proved require @covers(seen, before, next), seen.size < ledger.max_pins
+  proved require hash == true_hash(connection)
+
+  claim @covers(seen + [connection], before, next)
+
+  proof fate_by_positions(before, connection, next, @new_positions)
   old_position = before.position_by_hash(connection, hash) else return
   match @new_positions[old_position] {
     some(position) => {
@@ -179,8 +282,8 @@ inline fn Handover.add(edit self, connection: [u8], hash: u64, before: Balancer,
 // Forgets a connection that has ended. It's harmless to call this for one that wasn't pinned.
 pub fn Balancer.close(edit self, connection: [u8]) {
   claim @slots == old @slots
-  tested claim @route(connection) == @slots.choose(connection)
-  tested claim every other: List<u8> {
+  claim @route(connection) == @slots.choose(connection)
+  claim every other: List<u8> {
     other == connection or @route(other) == (old self).route(other)
   }
 
@@ -195,6 +298,13 @@ pub fn Balancer.pin_count(self) -> Int { @pins.count() }
 pub fn Balancer.pinned_to(self, name: Str) -> Int {
   position = roster.position(@slots.machines, name) else return 0
   @pins.count_at(position)
+}
+
+// The position of a connection's machine.
+spec fn Balancer.home(self, connection: [u8]) -> Int? {
+  claim if result is some(position) { 0 <= position < @slots.machines.size }
+
+  @pins.all().get(connection)?.position else @slots.chosen_position(connection)
 }
 
 spec fn Balancer.is_pinned(self, connection: [u8]) -> Bool { @pins.all().has(connection) }

@@ -14,11 +14,18 @@ const prime4: u64 = 0x85eb_ca77_c2b2_ae63
 const prime5: u64 = 0x27d4_eb2f_1656_67c5
 
 pub inline fn hash_of(connection: [u8]) -> u64 {
-  claim result == xxh.xxh64(connection)
+  claim result == xxh.xxh64(connection) and result == true_hash(connection)
 
   if connection.size == ipv4_size { return hash_ipv4(connection) }
   if connection.size == ipv6_size { return hash_ipv6(connection) }
   xxh.xxh64(connection)
+}
+
+// The same hash, for proofs that don't care how it's worked out.
+pub spec fn true_hash(connection: [u8]) -> u64 {
+  opaque
+
+  xxh.xxh64_spec(connection, 0)
 }
 
 inline fn hash_ipv4(connection: [u8]) -> u64 {

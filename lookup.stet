@@ -82,6 +82,7 @@ fn build(take machines: List<Machine>, size: SlotCount) -> SlotTable {
 pub inline fn SlotTable.choose(self, connection: [u8]) -> read Machine? {
   claim (result is none) == @machines.all(machine => machine.weight == 0)
   claim if result is some(machine) { @machines.has(machine) and machine.weight > 0 }
+  claim result == @machine_at(@chosen_position(connection))
   claim never panics
   claim never allocates
 
@@ -90,7 +91,7 @@ pub inline fn SlotTable.choose(self, connection: [u8]) -> read Machine? {
 
 // Returns a connection's slot, which is the same in every table of this size.
 pub inline fn SlotTable.slot_of(self, connection: [u8]) -> Int {
-  claim 0 <= result < @size
+  claim 0 <= result < @size and result == @slot_of_hash(hashing.true_hash(connection))
 
   @slot_of_hash(hashing.hash_of(connection))
 }
@@ -156,4 +157,14 @@ pub spec fn can_build(machines: [Machine], size: Int) -> Bool {
 
 pub spec fn SlotTable.changes_hands(self, slot: Int, next: SlotTable) -> Bool {
   0 <= slot < min(@size, next.size) and @owner(slot)?.name != next.owner(slot)?.name
+}
+
+internal spec fn SlotTable.chosen_position(self, connection: [u8]) -> Int? {
+  claim if result is some(position) { 0 <= position < @machines.size }
+
+  @owner_position(@slot_of_hash(hashing.true_hash(connection)))
+}
+
+internal spec fn SlotTable.machine_at(self, position: Int?) -> Machine? {
+  @machines.get(try position)
 }

@@ -54,13 +54,17 @@ pub fn stays_with_its_machine(
     }
   }
 
-  tested claim balancer.route(connection)?.name == home
+  claim balancer.route(connection)?.name == home
 
   for event in events {
+    invariant balancer.route(connection)?.name == home
+
     match event {
       :update(update) => {
         open = update.open.map(listed => listed[..])
+        spec before = balancer
         _ = balancer.update(update.machines, open) catch _ { continue }
+        prove balancer.carries_over(connection, before)
       }
       :close(other) => balancer.close(other)
     }
