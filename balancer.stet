@@ -283,6 +283,7 @@ inline fn Handover.add(
 pub fn Balancer.close(edit self, connection: [u8]) {
   claim @slots == old @slots
   claim @route(connection) == @slots.choose(connection)
+  claim @pin_count() == (old self).pin_count() - Int((old self).is_pinned(connection))
   claim every other: List<u8> {
     other == connection or @route(other) == (old self).route(other)
   }
@@ -291,13 +292,34 @@ pub fn Balancer.close(edit self, connection: [u8]) {
 }
 
 // Returns the number of connections in the side table.
-pub fn Balancer.pin_count(self) -> Int { @pins.count() }
+pub fn Balancer.pin_count(self) -> Int {
+  claim result == @pinned().size
+
+  @pins.count()
+}
 
 // Returns how many connections are pinned to the named machine. Once that's 0 for a machine whose
 // weight is 0, it can be unplugged without stranding any.
 pub fn Balancer.pinned_to(self, name: Str) -> Int {
-  position = roster.position(@slots.machines, name) else return 0
-  @pins.count_at(position)
+  claim result == @pinned().count(connection => @is_on(connection, name))
+
+  found = roster.position(@slots.machines, name)
+  proof counts_by_name(self, name, found)
+  @pins.count_at(found else return 0)
+}
+
+// The claims above are written in these terms.
+
+// Lists the connections in the side table.
+pub spec fn Balancer.pinned(self) -> [List<u8>] {
+  claim result.all_distinct(connection => connection)
+  claim every connection: List<u8> { result.has(connection) == @is_pinned(connection) }
+
+  @pins.all().keys()
+}
+
+pub spec fn Balancer.is_on(self, connection: [u8], name: Str) -> Bool {
+  @route(connection)?.name == name
 }
 
 // The position of a connection's machine.
@@ -307,7 +329,7 @@ spec fn Balancer.home(self, connection: [u8]) -> Int? {
   @pins.all().get(connection)?.position else @slots.chosen_position(connection)
 }
 
-spec fn Balancer.is_pinned(self, connection: [u8]) -> Bool { @pins.all().has(connection) }
+pub spec fn Balancer.is_pinned(self, connection: [u8]) -> Bool { @pins.all().has(connection) }
 
 // Whether a connection has a machine, and no machine in `next` has that name.
 pub spec fn Balancer.loses_machine(self, connection: [u8], next: SlotTable) -> Bool {

@@ -1,5 +1,5 @@
 // The rules that compare several calls. This file is only here for its claims.
-import ./balancer { Balancer }
+import ./balancer { Balancer, Change }
 import ./lookup { SlotTable, total_weight }
 import ./roster { Machine }
 import ./shares { is_fair }
@@ -69,4 +69,37 @@ pub fn stays_with_its_machine(
       :close(other) => balancer.close(other)
     }
   }
+}
+
+// A drained machine's count is 0 just when no connection at all, open or not, is routed to it.
+pub proof fn drained_means_unused(balancer: Balancer, drained: Machine) {
+  require balancer.slots.machines.has(drained), drained.weight == 0
+
+  claim (balancer.pinned_to(drained.name) == 0)
+    == every connection: List<u8> { balancer.route(connection)?.name != drained.name }
+}
+
+// So unplugging it then strands nothing, and moves no open connection.
+pub fn unplug_drained(
+  edit balancer: Balancer,
+  drained: Machine,
+  rest: [Machine],
+  open: [[u8]],
+) -> Change {
+  proved require balancer.slots.machines.has(drained), drained.weight == 0
+  proved require balancer.pinned_to(drained.name) == 0
+  proved require every machine in balancer.slots.machines {
+    machine == drained or rest.any(kept => kept.name == machine.name)
+  }
+
+  claim succeeds == rest.all_distinct(machine => machine.name)
+  claim if succeeds { result.stranded.is_empty() }
+  claim every connection in open {
+    if (old balancer).route(connection) is some(home) {
+      balancer.route(connection)?.name == home.name
+    }
+  }
+
+  proof drained_means_unused(balancer, drained)
+  balancer.update(rest, open)
 }

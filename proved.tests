@@ -17,3 +17,22 @@ test "a connection stays with its machine" (steps: List<Step>) {
   stays_with_its_machine(edit balancer, connection, "home", events)
   expect balancer.route(connection)?.name == "home"
 }
+
+test "a drained machine can be unplugged once its last connection has closed" {
+  (pi, rock) = (Machine { name: "pi", weight: 0 }, Machine { name: "rock", weight: 1 })
+  clients = List.filled_by(40, i => List.filled([13, 37, 100][i % 3], u8(i)))
+  var balancer = Balancer.new(cluster([("pi", 1), ("rock", 1)]), 31)
+  on_pi = clients.filter(client => balancer.route(client)?.name == "pi")
+  _ = balancer.update([pi, rock], clients.map(client => client[..]))
+  expect balancer.pinned_to("pi") == on_pi.size and on_pi.size > 1
+
+  for client in on_pi[1..] { balancer.close(client) }
+  var too_soon = copy balancer
+  expect too_soon.update([rock], [on_pi[0][..]]).stranded == on_pi[..1]
+
+  balancer.close(on_pi[0])
+  expect balancer.pinned_to("pi") == 0
+  open = clients.filter(client => not on_pi.has(client))
+  change = unplug_drained(edit balancer, pi, [rock], open.map(client => client[..]))
+  expect change.stranded.is_empty() and change.moved_slots.is_empty()
+}

@@ -111,3 +111,15 @@ proof fn keeps_every_connection(before: Balancer, now: Balancer, open: [[u8]]) {
   claim open.filter(connection => before.fate(connection, now.slots) is :stranded)
     == open.filter(connection => before.loses_machine(connection, now.slots))
 }
+
+proof fn counts_by_name(balancer: Balancer, name: Str, found: Int?) {
+  require roster.is_position(found, balancer.slots.machines, name)
+
+  spec pins = balancer.pins.all()
+  claim balancer.pinned().count(connection => balancer.is_on(connection, name))
+    == if found is some(position) { ledger.count_at(pins, position) } else { 0 }
+
+  prove every entry in pins.entry_list() {
+    balancer.is_on(entry.key, name) == (entry.value.position == found)
+  }
+}
