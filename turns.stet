@@ -4,7 +4,7 @@ import xxh
 
 import ./shares { SlotCount }
 
-part proofs/turns
+part proofs/turns, proofs/orders
 
 pub fn is_prime(number: SlotCount) -> Bool {
   claim result == (number >= 2 and every divisor in 2..number { number % divisor != 0 })
@@ -29,6 +29,8 @@ pub data Preference { next: SlotCount, stride: SlotCount }
 pub fn Preference.of(name: Str, size: SlotCount) -> Preference {
   require size >= 2
 
+  claim result.is_for(size)
+
   Preference {
     next: Int(xxh.xxh64(name, seed: 1) % u64(size)),
     stride: 1 + Int(xxh.xxh64(name, seed: 2) % u64(size - 1)),
@@ -49,26 +51,57 @@ type Search {
 // The further it looks compared with its quota, the more of its list is taken by others first. So
 // it doesn't pay to look ahead for a small quota.
 fn Search.new(preference: Preference, quota: Int) -> Search {
+  claim every size: SlotCount {
+    if preference.is_for(size) { result.is_for(size) }
+  }
+
   lookahead = if quota < 64 { 0 } else { min(quota / 8, 64) }
   Search { rest: preference, shortlist: List.filled(lookahead, u32(0)) }
 }
 
 // Takes the most preferred slot that's still free, and returns it.
 inline fn Search.take_slot(edit self, edit taken: [Bool]) -> Int {
+  proved require has_room(taken), @is_for(taken.size)
+
+  claim @is_for(taken.size)
   claim 0 <= result < taken.size and not (old taken)[result]
   claim taken == (old taken).with_item_at(result, true)
 
   var slot = @next_candidate(taken)
-  while taken[slot] { slot = @next_candidate(taken) }
+  while taken[slot] {
+    invariant 0 <= slot < taken.size and @is_for(taken.size)
+    decreases if taken[slot] { 1 + @end - @at } else { 0 }
+
+    slot = @next_candidate(taken)
+  }
+
   taken[slot] = true
   slot
 }
 
 // Moves on to a later slot in the order, and skips only slots that are taken.
 inline fn Search.next_candidate(edit self, taken: [Bool]) -> Int {
+  proved require has_room(taken), @is_for(taken.size)
+
+  claim 0 <= result < taken.size and @is_for(taken.size)
+
+  // A slot that has been taken can only come from an old shortlist.
+  claim if taken[result] { @end - @at < old @end - old @at }
+
   if @shortlist.is_empty() { return @rest.next_free(taken) }
 
+  spec was_used_up = @at == @end
+  spec left = @end - @at
   while @at == @end {
+    invariant @is_for(taken.size) and not @shortlist.is_empty()
+    invariant if was_used_up {
+      every i in @at..@end { not taken[@shortlist[i]] }
+    } else {
+      @end - @at == left
+    }
+
+    decreases if @at == @end { 1 + steps_to_room(@rest.next, @rest.stride, taken) } else { 0 }
+
     @end = @rest.list_free(taken, edit @shortlist)
     @at = 0
   }
@@ -80,10 +113,19 @@ inline fn Search.next_candidate(edit self, taken: [Bool]) -> Int {
 // Moves past the first free slot, and returns it.
 inline fn Preference.next_free(edit self, taken: [Bool]) -> Int {
   require @next < taken.size, @stride < taken.size
+  proved require has_room(taken), @stride > 0
+
+  claim @is_for(taken.size) and 0 <= result < taken.size and not taken[result]
 
   stride = @stride
   var slot: Int = @next
-  while taken[slot] { slot = step(slot, stride, taken.size) }
+  while taken[slot] {
+    decreases steps_to_room(slot, stride, taken)
+
+    proof a_step_gets_closer(slot, stride, taken)
+    slot = step(slot, stride, taken.size)
+  }
+
   @next = step(slot, stride, taken.size)
   slot
 }
@@ -91,12 +133,31 @@ inline fn Preference.next_free(edit self, taken: [Bool]) -> Int {
 // Moves past as many pairs of slots as `found` has room for, lists the free ones and counts them.
 inline fn Preference.list_free(edit self, taken: [Bool], edit found: [u32]) -> Size {
   require @next < taken.size <= shares.max_slots, @stride < taken.size
+  proved require has_room(taken), @stride > 0, found.size >= 2
+  proved require every slot in found { slot < taken.size }
+
+  claim @is_for(taken.size) and @stride == old @stride and result <= found.size
+  claim every slot in found { slot < taken.size }
+  claim every i in 0..result { not taken[found[i]] }
+  claim if result == 0 {
+    steps_to_room(@next, @stride, taken) < steps_to_room(old @next, @stride, taken)
+  }
 
   // Two cursors leapfrog, since each step has to wait for its cursor's last one.
   size = taken.size
   leap = step(@stride, @stride, size)
   var first: Int = @next, second = step(first, @stride, size), count = 0
-  for _ in 0..found.size / 2 {
+  for pair in 0..found.size / 2 {
+    invariant 0 <= first < size and second == step(first, @stride, size) and 0 <= count <= 2 * pair
+    invariant every slot in found { slot < size }
+    invariant every i in 0..count { not taken[found[i]] }
+    invariant if count == 0 {
+      steps_to_room(first, @stride, taken) == steps_to_room(@next, @stride, taken) - 2 * pair
+    }
+
+    proof a_step_gets_closer(first, @stride, taken)
+    proof a_step_gets_closer(second, @stride, taken)
+    prove step(first, leap, size) == step(second, @stride, size)
     found[count] = u32(first)
     count += Int(not taken[first])
     found[count] = u32(second)
@@ -127,11 +188,13 @@ fn step(slot: Int, stride: Int, size: Size) -> Int {
 pub fn fill(size: SlotCount, quotas: [Int], preferences: [Preference]) -> List<u32> {
   require is_prime(size), preferences.size == quotas.size
   require preferences.all(preference => preference.next < size and 0 < preference.stride < size)
-  require quotas.all(quota => quota >= 0), quotas.sum() == size
+  require quotas.all(quota => quota >= 0), quotas.sum() == size, quotas.size <= 1 << 32
 
   claim result.size == size
   claim every owner in result { owner < quotas.size }
   claim every machine, quota in quotas { result.count(owner => owner == machine) == quota }
+  claim never panics
+  claim terminates
 
   var owners = List.filled(size, u32(0)), taken = List.filled(size, false)
   var held = List.filled(quotas.size, 0)
@@ -152,7 +215,10 @@ pub fn fill(size: SlotCount, quotas: [Int], preferences: [Preference]) -> List<u
         invariant every i, quota in quotas { 0 <= held[i] <= quota }
         invariant round + 1 < rounds
           or every taker in takers[..turn] { held[taker] == quotas[taker] }
+        invariant searches.size == quotas.size and every search in searches { search.is_for(size) }
+        decreases quotas[machine] - held[machine]
 
+        proof some_slot_is_free(held, quotas, taken, machine)
         spec was_taken = taken
         slot = searches[machine].take_slot(edit taken)
         owner = u32(machine)
@@ -167,3 +233,5 @@ pub fn fill(size: SlotCount, quotas: [Int], preferences: [Preference]) -> List<u
   proof full_tally(held, owners, taken)
   owners
 }
+
+pub spec fn Preference.is_for(self, size: Int) -> Bool { @next < size and 0 < @stride < size }
