@@ -34,10 +34,15 @@ pub data Change {
 // Starts with the table that SlotTable.new builds, and with nothing pinned.
 pub fn Balancer.new(machines: [Machine], size: Int = lookup.default_size) -> Balancer
     fails InvalidSize | DuplicateName {
+  require machines.size <= roster.max_machines
+
   claim succeeds == lookup.can_build(machines, size)
   claim if succeeds {
     result.slots == SlotTable.new(machines, size) and result.pin_count() == 0
   }
+
+  claim never panics
+  claim terminates
 
   Balancer { slots: SlotTable.new(machines, size), pins: Pins.of(Draft.new(machines.size)) }
 }
@@ -50,6 +55,7 @@ pub inline fn Balancer.route(self, connection: [u8]) -> read Machine? {
   claim @is_pinned(connection) == (result != @slots.choose(connection))
   claim result == @slots.machine_at(@home(connection))
   claim never panics
+  claim terminates
   claim never allocates
 
   // The usual sizes each get their own copy of the lookup, in which the size is a constant.
@@ -87,6 +93,8 @@ inline fn Balancer.position_by_hash(self, connection: [u8], hash: u64) -> Int? {
 // Changes to a new list of the machines that are available. `open` has to list every connection
 // that's still open, since one that's left out counts as ended, and may move.
 pub fn Balancer.update(edit self, machines: [Machine], open: [[u8]]) -> Change fails DuplicateName {
+  require machines.size <= roster.max_machines
+
   claim succeeds == machines.all_distinct(machine => machine.name)
   claim if fails { identical(self, old self) }
   claim if succeeds { @slots == (old @slots).with_machines(machines) }
@@ -106,6 +114,9 @@ pub fn Balancer.update(edit self, machines: [Machine], open: [[u8]]) -> Change f
   claim if succeeds {
     result.stranded == open.filter(connection => (old self).loses_machine(connection, @slots))
   }
+
+  claim never panics
+  claim terminates
 
   next = @slots.with_machines(machines)
   moved_slots = @slots.moved_slots(next)
@@ -138,7 +149,7 @@ const prefetch_distance = 24
 
 fn Handover.of(open: [[u8]], before: Balancer, next: SlotTable, moved_slots: [Int]) -> Handover {
   proved require next.size == before.slots.size
-  proved require every slot in moved_slots { slot >= 0 }
+  proved require every slot in moved_slots { 0 <= slot < next.size }
   proved require every slot in 0..next.size {
     if before.slots.changes_hands(slot, next) { moved_slots.has(slot) }
   }
@@ -287,6 +298,9 @@ pub fn Balancer.close(edit self, connection: [u8]) {
   claim every other: List<u8> {
     other == connection or @route(other) == (old self).route(other)
   }
+
+  claim never panics
+  claim terminates
 
   @pins.remove(connection, hash_of(connection))
 }

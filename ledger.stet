@@ -93,7 +93,15 @@ pub inline fn Ledger.remove_spilled(edit self, connection: [u8]) {
 pub fn Ledger.total(self) -> Int {
   claim result == @pins.size()
 
-  @counts.sum()
+  prove every end in 0..@counts.size + 1 { 0 <= @counts[..end].sum() <= @counts.sum() }
+  var total = 0
+  for done, count in @counts {
+    invariant total == @counts[..done].sum()
+
+    total += count
+  }
+
+  total
 }
 
 pub fn Ledger.count_at(self, position: Int) -> Int {

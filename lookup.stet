@@ -42,10 +42,15 @@ InvalidSize is Shown {
 // For close shares, choose one that gives the lightest machine 100 slots or more.
 pub fn SlotTable.new(machines: [Machine], size: Int = default_size) -> SlotTable
     fails InvalidSize | DuplicateName {
+  require machines.size <= roster.max_machines
+
   claim succeeds == can_build(machines, size)
   claim if succeeds {
     result.size == size and is_permutation(result.machines, machines)
   }
+
+  claim never panics
+  claim terminates
 
   slots = SlotCount.of(size) else fail InvalidSize { size }
   if not turns.is_prime(slots) { fail InvalidSize { size } }
@@ -54,16 +59,22 @@ pub fn SlotTable.new(machines: [Machine], size: Int = default_size) -> SlotTable
 
 // Returns a table of the same size for other machines.
 pub fn SlotTable.with_machines(self, machines: [Machine]) -> SlotTable fails DuplicateName {
+  require machines.size <= roster.max_machines
+
   claim succeeds == machines.all_distinct(machine => machine.name)
   claim if succeeds {
     result.size == @size and is_permutation(result.machines, machines)
   }
+
+  claim never panics
+  claim terminates
 
   build(roster.in_name_order(machines), @size)
 }
 
 fn build(take machines: List<Machine>, size: SlotCount) -> SlotTable {
   proved require turns.is_prime(size), roster.is_in_name_order(machines)
+  proved require machines.size <= roster.max_machines
 
   claim result.size == size and result.machines == old machines
 
@@ -84,6 +95,7 @@ pub inline fn SlotTable.choose(self, connection: [u8]) -> read Machine? {
   claim if result is some(machine) { @machines.has(machine) and machine.weight > 0 }
   claim result == @machine_at(@chosen_position(connection))
   claim never panics
+  claim terminates
   claim never allocates
 
   @owner(@slot_of(connection))

@@ -1,11 +1,16 @@
 // The rules that compare several calls. This file is only here for its claims.
+
+// These cover all the modules that this imports, which is the whole package.
+must terminate
+must be proved
+
 import ./balancer { Balancer, Change }
 import ./lookup { SlotTable, total_weight }
 import ./roster { Machine }
 import ./shares { is_fair }
 
 pub proof fn order_never_matters(listed: [Machine], shuffled: [Machine], size: Int) {
-  require is_permutation(listed, shuffled)
+  require is_permutation(listed, shuffled), listed.size <= roster.max_machines
 
   claim if SlotTable.new(listed, size) returns first
       and SlotTable.new(shuffled, size) returns second {
@@ -19,6 +24,8 @@ pub proof fn order_never_matters(listed: [Machine], shuffled: [Machine], size: I
 
 // So the order doesn't matter in an update either, and nor does the table that it replaces.
 pub proof fn history_never_matters(earlier: SlotTable, machines: [Machine]) {
+  require machines.size <= roster.max_machines
+
   claim if earlier.with_machines(machines) returns updated
       and SlotTable.new(machines, earlier.size) returns fresh {
     identical(updated, fresh)

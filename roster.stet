@@ -4,6 +4,9 @@
 // draining: it keeps its open connections, and gets no new ones.
 pub data Machine { name: Text, weight: u32 }
 
+// The limit keeps the sum of the weights within an Int.
+pub const max_machines = 1 << 31
+
 pub data DuplicateName { name: Text }
 
 DuplicateName is Shown {

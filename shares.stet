@@ -15,12 +15,13 @@ pub spec fn is_fair(count: Int, slots: Int, weight: Int, total: Int) -> Bool {
 // Returns how many of the slots each weight gets. Every share is rounded down, and the spare slots
 // go to the shares that lost most by that, the earliest first in a tie.
 pub fn apportion(slots: SlotCount, weights: [u32]) -> List<Int> {
-  require weights.any(weight => weight > 0)
+  require weights.any(weight => weight > 0), weights.size <= 1 << 31
 
   claim result.size == weights.size
   claim result.sum() == slots
   claim every i, weight in weights { is_fair(result[i], slots, weight, weights.sum()) }
 
+  proof sum_bounds(weights, weight => Int(weight), 0, u32.max_value())
   total = weights.sum(weight => Int(weight))
   var quotas = weights.map(weight => slots * weight / total)
   remainders = weights.map(weight => slots * weight % total)

@@ -4,6 +4,8 @@
 
 pub module
 
+must not panic
+
 import ./balancer
 import ./lookup
 import ./roster
@@ -20,3 +22,4 @@ pub type DuplicateName = roster.DuplicateName
 pub type InvalidSize = lookup.InvalidSize
 
 pub const default_size = lookup.default_size
+pub const max_machines = roster.max_machines

@@ -67,47 +67,38 @@ inline fn Search.take_slot(edit self, edit taken: [Bool]) -> Int {
   claim 0 <= result < taken.size and not (old taken)[result]
   claim taken == (old taken).with_item_at(result, true)
 
-  var slot = @next_candidate(taken)
-  while taken[slot] {
-    invariant 0 <= slot < taken.size and @is_for(taken.size)
-    decreases if taken[slot] { 1 + @end - @at } else { 0 }
-
-    slot = @next_candidate(taken)
-  }
-
+  slot = if @shortlist.is_empty() { @rest.next_free(taken) } else { @next_listed(taken) }
   taken[slot] = true
   slot
 }
 
-// Moves on to a later slot in the order, and skips only slots that are taken.
-inline fn Search.next_candidate(edit self, taken: [Bool]) -> Int {
-  proved require has_room(taken), @is_for(taken.size)
+// Moves past the first free slot in the shortlist, which is filled again if it has none.
+inline fn Search.next_listed(edit self, taken: [Bool]) -> Int {
+  proved require has_room(taken), @is_for(taken.size), not @shortlist.is_empty()
 
-  claim 0 <= result < taken.size and @is_for(taken.size)
+  claim @is_for(taken.size) and 0 <= result < taken.size and not taken[result]
 
-  // A slot that has been taken can only come from an old shortlist.
-  claim if taken[result] { @end - @at < old @end - old @at }
-
-  if @shortlist.is_empty() { return @rest.next_free(taken) }
-
-  spec was_used_up = @at == @end
-  spec left = @end - @at
-  while @at == @end {
-    invariant @is_for(taken.size) and not @shortlist.is_empty()
-    invariant if was_used_up {
-      every i in @at..@end { not taken[@shortlist[i]] }
-    } else {
-      @end - @at == left
+  for at in @at..@end {
+    slot = @shortlist[at]
+    if not taken[slot] {
+      @at = at + 1
+      return slot
     }
-
-    decreases if @at == @end { 1 + steps_to_room(@rest.next, @rest.stride, taken) } else { 0 }
-
-    @end = @rest.list_free(taken, edit @shortlist)
-    @at = 0
   }
 
-  @at += 1
-  @shortlist[@at - 1]
+  for tries in 0..taken.size {
+    invariant @rest.is_for(taken.size) and @shortlist.size >= 2
+    invariant every slot in @shortlist { slot < taken.size }
+    invariant steps_to_room(@rest.next, @rest.stride, taken) < taken.size - tries
+
+    @end = @rest.list_free(taken, edit @shortlist)
+    if @end > 0 {
+      @at = 1
+      return @shortlist[0]
+    }
+  }
+
+  never  // The order has every slot, and one is free.
 }
 
 // Moves past the first free slot, and returns it.
@@ -119,15 +110,19 @@ inline fn Preference.next_free(edit self, taken: [Bool]) -> Int {
 
   stride = @stride
   var slot: Int = @next
-  while taken[slot] {
-    decreases steps_to_room(slot, stride, taken)
+  for tries in 0..taken.size {
+    invariant 0 <= slot < taken.size and steps_to_room(slot, stride, taken) < taken.size - tries
+
+    if not taken[slot] {
+      @next = step(slot, stride, taken.size)
+      return slot
+    }
 
     proof a_step_gets_closer(slot, stride, taken)
     slot = step(slot, stride, taken.size)
   }
 
-  @next = step(slot, stride, taken.size)
-  slot
+  never  // The order has every slot, and one is free.
 }
 
 // Moves past as many pairs of slots as `found` has room for, lists the free ones and counts them.
@@ -186,9 +181,9 @@ fn step(slot: Int, stride: Int, size: Size) -> Int {
 // slot a turn, the heavy machines would be left with whatever the light ones didn't want, and far
 // more slots would change hands when the quotas change.
 pub fn fill(size: SlotCount, quotas: [Int], preferences: [Preference]) -> List<u32> {
-  require is_prime(size), preferences.size == quotas.size
-  require preferences.all(preference => preference.next < size and 0 < preference.stride < size)
-  require quotas.all(quota => quota >= 0), quotas.sum() == size, quotas.size <= 1 << 32
+  require preferences.size == quotas.size
+  proved require is_prime(size), every preference in preferences { preference.is_for(size) }
+  proved require quotas.all(quota => quota >= 0), quotas.sum() == size, quotas.size <= 1 << 32
 
   claim result.size == size
   claim every owner in result { owner < quotas.size }

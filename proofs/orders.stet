@@ -24,7 +24,7 @@ spec fn Search.is_for(self, size: Int) -> Bool {
 spec fn steps_to_room(slot: Int, stride: Int, taken: [Bool]) -> Int {
   opaque
 
-  claim result >= 0
+  claim 0 <= result < max(taken.size, 1)
 
   free = taken.find(false) else return 0
   ((free - slot) * inverse(stride, taken.size).strides).floor_mod(taken.size)
