@@ -4,6 +4,8 @@
 must terminate
 must be proved
 
+import xxh
+
 import ./balancer { Balancer, Change }
 import ./lookup { SlotTable, total_weight }
 import ./roster { Machine }
@@ -39,6 +41,12 @@ pub proof fn every_machine_gets_its_share(slots: SlotTable, machine: Machine) {
   spec count = range_list(0, slots.size).count(slot => slots.owner(slot) == machine)
   claim slots.slot_count(machine.name) == count
   claim is_fair(count, slots.size, machine.weight, total_weight(slots.machines))
+}
+
+// Balancers of different releases have to agree, so this spells out how a machine is chosen.
+pub proof fn choice_follows_xxh64(slots: SlotTable, connection: [u8]) {
+  spec slot = xxh.xxh64_spec(connection, 0) * slots.size / (1 << 64)
+  claim slots.slot_of(connection) == slot and slots.choose(connection) == slots.owner(slot)
 }
 
 pub data Update { machines: List<Machine>, open: List<List<u8>> }
