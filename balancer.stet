@@ -170,6 +170,7 @@ fn Handover.of(open: [[u8]], before: Balancer, next: SlotTable, moved_slots: [In
 
   var hashes = [u64(0); batch_size], unsettled = [u8(0); batch_size]
   for start in 0..open.size by batch_size {
+    // The earlier batches have just the pins and the stranded connections that they should.
     invariant handover.covers(open[..start], before, next)
 
     batch = open[start..].first_items(batch_size)
@@ -177,7 +178,6 @@ fn Handover.of(open: [[u8]], before: Balancer, next: SlotTable, moved_slots: [In
     count = before.find_unsettled(batch, hashes, next, moved, edit unsettled)
     for i in unsettled[..count] { before.pins.prefetch(batch[i].size, hashes[i]) }
     handover.add_batch(proof_only(open[..start]), batch, hashes, unsettled[..count], before, next)
-    prove open[..start] + batch == open[..start + batch.size]
   }
 
   handover
@@ -188,8 +188,6 @@ inline fn hash_batch(rest: [[u8]], edit hashes: [u64; batch_size]) {
   claim every i in 0..min(rest.size, batch_size) { hashes[i] == true_hash(rest[i]) }
 
   for i, connection in rest.first_items(batch_size) {
-    invariant every earlier in 0..i { hashes[earlier] == true_hash(rest[earlier]) }
-
     if rest.get(i + prefetch_distance) is some(later) {
       later.prefetch(0)
       later.prefetch(later.size - 1)
@@ -245,6 +243,7 @@ inline fn Handover.add_batch(
   claim @covers(seen + batch, before, next)
 
   for done, i in unsettled {
+    // It has dealt with the batch up to the last connection that was picked.
     invariant @covers(seen + batch[..after(unsettled, done)], before, next)
 
     spec earlier = seen + batch[..i]
@@ -257,8 +256,6 @@ inline fn Handover.add_batch(
     } else {
       @add(proof_only(earlier), connection, hashes[i], before, next)
     }
-
-    prove earlier + [connection] == seen + batch[..i + 1]
   }
 
   proof skip_settled(self, seen, batch, after(unsettled, unsettled.size), batch.size, before, next)

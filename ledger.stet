@@ -93,7 +93,6 @@ pub inline fn Ledger.remove_spilled(edit self, connection: [u8]) {
 pub fn Ledger.total(self) -> Int {
   claim result == @pins.size()
 
-  prove every end in 0..@counts.size + 1 { 0 <= @counts[..end].sum() <= @counts.sum() }
   var total = 0
   for done, count in @counts {
     invariant total == @counts[..done].sum()

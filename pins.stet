@@ -108,17 +108,7 @@ fn Group.place_all(
     if (old self).finds(pin, old ledger) { @finds(pin, ledger) }
   }
 
-  spec (before, start) = (self, ledger)
-  for i in 0..page.hashes.size {
-    invariant identical(@cells, before.cells) and @is_filling(ledger, number, wanted)
-    invariant keeps_other_groups(start, ledger, number)
-    invariant every pin in page.pins[..i] { @finds(pin, ledger) }
-    invariant every pin: Pin {
-      if before.finds(pin, start) { @finds(pin, ledger) }
-    }
-
-    @place(page, i, size, edit ledger, number, wanted)
-  }
+  for i in 0..page.hashes.size { @place(page, i, size, edit ledger, number, wanted) }
 }
 
 // Puts a drafted record in its cell, or spills it if that's taken.
@@ -162,16 +152,12 @@ inline fn Group.place(
     ledger.spill(connection, position, proof_only(pin))
   }
 
+  // The pin is in the ledger's Map by now, and marking its cell disturbs no other pin.
   prove @has_only(ledger, number) and ledger.spilled.has(pin.connection)
   prove marked_position(mark | has_spilled) == marked_position(mark)
   prove ((mark | has_spilled) & has_spilled) != 0
-  spec unmarked = self
   @records.set_mark(rank, size, mark | has_spilled)
   prove @has_only(ledger, number)
-  prove every other: Pin {
-    if unmarked.finds(other, ledger) { @finds(other, ledger) }
-  }
-
   prove every other: Pin {
     if (old self).finds(other, old ledger) { @finds(other, ledger) }
   }

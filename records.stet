@@ -30,7 +30,6 @@ pub fn Records.blank(count: Size, size: KeySize) -> Records {
 
   bytes = List.filled(count * (size + mark_size), u8(0))
   spec list = range_list(0, count).map(_ => Record { key: repeated_byte(0, size), mark: 0 })
-  proof zeros_are_packed(bytes, size, list)
   Records { bytes, key_size: proof_only(size), list: proof_only(list) }
 }
 
@@ -48,7 +47,6 @@ pub inline fn Records.key(self, index: Int, size: KeySize) -> [u8] {
 
   claim result == @list[index].key
 
-  proof record_is_there(@bytes, size, @list, index)
   @bytes.chunk(index, size + mark_size)[..size]
 }
 
@@ -57,7 +55,6 @@ pub inline fn Records.mark(self, index: Int, size: KeySize) -> u16 {
 
   claim result == @list[index].mark
 
-  proof record_is_there(@bytes, size, @list, index)
   @bytes.chunk(index, size + mark_size).load_le16(size)
 }
 
@@ -83,10 +80,8 @@ pub inline fn Records.push(edit self, key: [u8], mark: u16) {
 
   claim @key_size == old @key_size and @list == old @list + [Record { key, mark }]
 
-  spec before = @bytes
   @bytes.extend(key)
   @bytes.put_le16(mark)
-  proof one_is_added(before, @bytes, @key_size, @list, Record { key, mark })
   @list = proof_only(@list + [Record { key, mark }])
 }
 
@@ -96,7 +91,6 @@ pub inline fn Records.set_mark(edit self, index: Int, size: KeySize, mark: u16) 
   spec record = Record { key: (old @list)[index].key, mark }
   claim @key_size == old @key_size and @list == (old @list).with_item_at(index, record)
 
-  proof record_is_there(@bytes, size, @list, index)
   spec before = @bytes
   @bytes.chunk(index, size + mark_size).store_le16(size, mark)
   proof one_is_replaced(before, @bytes, size, @list, index, record)
@@ -110,11 +104,8 @@ pub inline fn Records.copy_in(edit self, index: Int, size: KeySize, others: Reco
 
   claim @key_size == old @key_size and @list == (old @list).with_item_at(index, others.list[from])
 
-  proof record_is_there(@bytes, size, @list, index)
   proof record_is_there(others.bytes, size, others.list, from)
-  spec before = @bytes
   @bytes.chunk(index, size + mark_size).copy_from(others.bytes.chunk(from, size + mark_size))
-  proof one_is_replaced(before, @bytes, size, @list, index, others.list[from])
   @list = proof_only(@list.with_item_at(index, others.list[from]))
 }
 

@@ -88,7 +88,6 @@ inline fn Search.next_listed(edit self, taken: [Bool]) -> Int {
 
   for tries in 0..taken.size {
     invariant @rest.is_for(taken.size) and @shortlist.size >= 2
-    invariant every slot in @shortlist { slot < taken.size }
     invariant steps_to_room(@rest.next, @rest.stride, taken) < taken.size - tries
 
     @end = @rest.list_free(taken, edit @shortlist)
@@ -144,15 +143,15 @@ inline fn Preference.list_free(edit self, taken: [Bool], edit found: [u32]) -> S
   var first: Int = @next, second = step(first, @stride, size), count = 0
   for pair in 0..found.size / 2 {
     invariant 0 <= first < size and second == step(first, @stride, size) and 0 <= count <= 2 * pair
-    invariant every slot in found { slot < size }
     invariant every i in 0..count { not taken[found[i]] }
+
+    // Until a free slot is found, each pair brings the lowest one two steps closer.
     invariant if count == 0 {
       steps_to_room(first, @stride, taken) == steps_to_room(@next, @stride, taken) - 2 * pair
     }
 
     proof a_step_gets_closer(first, @stride, taken)
     proof a_step_gets_closer(second, @stride, taken)
-    prove step(first, leap, size) == step(second, @stride, size)
     found[count] = u32(first)
     count += Int(not taken[first])
     found[count] = u32(second)

@@ -83,9 +83,6 @@ proof fn skip_settled(
   require handover.covers(seen + batch[..from], before, next)
 
   claim handover.covers(seen + batch[..to], before, next)
-
-  prove seen + batch[..to] == (seen + batch[..from]) + batch[from..to]
-  prove batch[from..to].filter(connection => before.fate(connection, next) is :stranded).is_empty()
 }
 
 proof fn fate_by_positions(before: Balancer, connection: [u8], next: SlotTable, positions: [Int?]) {

@@ -57,10 +57,11 @@ proof fn a_step_gets_closer(slot: Int, stride: Int, taken: [Bool]) {
   if taken[slot] and taken.find(false) is some(free) {
     Inverse { strides, laps } = inverse(stride, size)
     counts_down(free - slot, stride, size, strides, laps, Int(next < slot))
-    prove free - next == free - slot - stride + Int(next < slot) * size
   }
 }
 
+// A slot that's `gap` further on is `gap * strides` strides away, modulo the size. After a stride,
+// it's one fewer.
 proof fn counts_down(gap: Int, stride: Int, size: Int, strides: Int, laps: Int, wraps: Int) {
   require gap != 0, -size < gap < size, strides * stride == laps * size + 1
 
@@ -69,31 +70,13 @@ proof fn counts_down(gap: Int, stride: Int, size: Int, strides: Int, laps: Int, 
 
   steps = (gap * strides).floor_mod(size)
   whole = (gap * strides).floor_div(size)
-  prove gap * strides == whole * size + steps
-  prove gap * strides * stride == gap * laps * size + gap
-  prove gap == (whole * stride - gap * laps) * size + steps * stride
   if steps == 0 { is_no_multiple(gap, whole * stride - gap * laps, size) }
-  prove steps > 0
-  prove (gap - stride + wraps * size) * strides
-    == (whole - laps + wraps * strides) * size + steps - 1
-  is_remainder(
-    (gap - stride + wraps * size) * strides,
-    whole - laps + wraps * strides,
-    steps - 1,
-    size,
-  )
 }
 
 proof fn is_no_multiple(gap: Int, times: Int, size: Int) {
   require gap != 0, -size < gap < size
 
   claim gap != times * size
-}
-
-proof fn is_remainder(number: Int, times: Int, rest: Int, size: Int) {
-  require 0 <= rest < size, number == times * size + rest
-
-  claim number.floor_mod(size) == rest
 }
 
 proof fn some_slot_is_free(held: [Int], quotas: [Int], taken: [Bool], machine: Int) {
