@@ -16,6 +16,9 @@
    has a weight.
 5. The report of a change has every slot that changed hands, and no other.
 6. The side table holds only open connections that would otherwise go to the wrong machine.
+7. Once `pinned_to` is 0 for a machine whose weight is 0, I can unplug it and strand nothing.
+8. Balancers of different releases that are given the same machines choose alike.
+9. Every call finishes, and panics only for one of the mistakes that README.md lists.
 
 ## Other rules that a user would notice
 - Names are compared byte for byte, so "Pi" and "pi" are two machines. Any text is a name.

@@ -50,7 +50,7 @@ If you don't need pins, use a `SlotTable` by itself.
 | `moved_slots(next)` | Lists the slots that have another owner in `next`. |
 | `size`, `machines` | Are its number of slots, and its machines in order of name. |
 
-- A weight is any u32, and only the ratios matter. The list of machines may be empty.
+- A weight is any u32, and only the ratios matter. The list of machines may be empty, or have up to `max_machines`, which is 2^31.
 - To drain a machine, give it a weight of 0. It keeps its connections and gets no new ones, and you can unplug it once `pinned_to(name)` is 0.
 - The hash is XXH64 with fixed seeds, so balancers that are given the same machines build the same table. It isn't secret, so a client that picks its own port can pick its machine.
 
@@ -67,23 +67,37 @@ With everything in the cache, bench/main.stet measures about 10 ns for a `route`
 - `slot_count` and `pinned_to` only have to look up the name.
 
 ## What's proved
+The table:
 - If any machine has a weight, each machine's slot count is less than one away from its exact share.
 - The order in which machines are listed never changes the table, and nor do earlier updates.
 - Nothing is routed to a machine that isn't listed, and the table never chooses one whose weight is 0. Nothing is turned away while some machine has a weight.
 - An update reports exactly the slots that changed hands. One that's refused changes nothing.
 - Only a bad size or a repeated name is refused.
-- The hash of a connection is XXH64 with a seed of 0, at every size.
-- `choose` never panics, and neither it nor `route` allocates.
+- A connection's slot is its XXH64 with a seed of 0, scaled to the table's size. That includes the hashes that are written out for 13 and 37 bytes.
 
-Apart from the last, those are about calls that return.
+The side table, however the hashes of connections collide:
+- An open connection stays with its machine through any series of updates that list both of them, whichever other connections are closed.
+- An update reports exactly the listed connections that lost their machine, and those then follow the table.
+- A connection is pinned only if it was listed in the last update and hasn't been closed since. `route` differs from `choose` just when it's pinned.
+- `close` drops its connection's pin, and changes the route of no other.
+- `pin_count` and `pinned_to` are the exact numbers of pinned connections.
+- For a machine whose weight is 0, `pinned_to` is 0 just when no connection is routed to it. Unplugging it then strands nothing, and moves no open connection.
+
+Every call:
+- It finishes, and doesn't panic, unless it's one of the mistakes under "What's checked at run time".
+- Neither `choose` nor `route` allocates.
+
+The proofs stop at these:
+- They can't tell whether you gave `update` every open connection.
+- They say nothing about how long a call takes, or about running out of memory.
+- They take the claims of Stet's own libraries as given. XXH64 means the specification in its `xxh` package.
 
 ## What's only tested
-These depend on what's in the side table. Each is a `tested claim`, and the balancer is also compared with a plain one that keeps its pins in a Map.
-- An open connection stays with its machine through any series of updates that list both of them, whichever other connections are closed.
-- An update reports exactly the connections that lost their machine.
-- A connection is pinned only if it was open at the last update, hasn't been closed since, and would otherwise go elsewhere.
-- `route` never panics.
+- Which slots each machine claims, and which machines get the spare slots. Balancers of different releases need these as well as the hash in order to agree, so they're compared with a plain version, the Maglev paper's example and a table that a separate program worked out.
+- That few slots move needlessly, and that the hash spreads connections evenly.
+- That few pins go in the Map.
 
-It's also only tested that a build, an update or a `close` always finishes without a panic. So are which slots each machine claims (against a plain version, and the Maglev paper's example), that few slots move needlessly, that the hash spreads connections evenly, and the two counts of pins.
+The whole balancer is also compared with a plain one that keeps its pins in a Map.
 
-Two mistakes are checked at run time, and panic: asking `owner` for a slot that's outside the table, and giving `moved_slots` a table of another size.
+## What's checked at run time
+Three mistakes panic: asking `owner` for a slot that's outside the table, giving `moved_slots` a table of another size, and listing more than `max_machines` machines.
