@@ -75,6 +75,20 @@ test "the table and the hash stay the same from release to release" {
   expect SlotTable.new([]).slot_of("client:40000") == 58455
 }
 
+// Many machines tie for the spare slots here, and the smaller cluster looks ahead for free ones.
+test "so do tables of the default size" {
+  expect table_digest(24) == 0x213d_af5b_40a6_f2be
+  expect table_digest(1000) == 0x3265_4185_50cc_8da4
+}
+
+// Hashes the names of all the slots' owners.
+fn table_digest(machine_count: Size) -> u64 {
+  machines =
+    List.filled_by(machine_count, i => Machine { name: "board{i}", weight: u32(1 + i % 3) })
+  slots = SlotTable.new(machines)
+  xxh.xxh64(List.filled_by(slots.size, slot => copy (slots.owner(slot)?.name else "")).join(" "))
+}
+
 // The plain balancer keeps its pins in a Map, by the machine's name.
 type PlainBalancer { slots: SlotTable, pins: Map<List<u8>, Text> = Map() }
 
