@@ -63,6 +63,13 @@ test "a name that's listed twice is refused" {
   expect SlotTable.new(machines, 7) fails DuplicateName { name: "pi" }
 }
 
+test "the refusal names the machine that was repeated" (members: List<(Board, u32)>) {
+  machines = clusters.of_boards(members)
+  for repeated in machines {
+    expect SlotTable.new(machines + [repeated], 7) fails DuplicateName { name: repeated.name }
+  }
+}
+
 expect "{InvalidSize { size: 9 }}" == "a table's size must be a prime below 2^31, and 9 isn't"
 expect "{DuplicateName { name: "pi" }}" == "two machines are named pi"
 
