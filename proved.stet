@@ -11,6 +11,9 @@ import ./lookup { SlotTable, total_weight }
 import ./roster { Machine }
 import ./shares { is_fair }
 
+// The other claims take these limits from the code, so they'd still hold if one were lowered.
+claim shares.max_slots == (1 << 31) - 1 and roster.max_machines == 1 << 31
+
 pub proof fn order_never_matters(listed: [Machine], shuffled: [Machine], size: Int) {
   require is_permutation(listed, shuffled), listed.size <= roster.max_machines
 
