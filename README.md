@@ -1,7 +1,7 @@
 # slottable
 A Stet package that shares connections among unequal machines, any of which may be unplugged.
 
-The machines take turns claiming slots of a prime-sized table, each along its own hashed permutation, until each has its weighted share. That's Maglev hashing, with weights. Choosing a machine then takes one hash and one read of the table. When membership changes, few slots move needlessly, and the open connections in those that move are pinned in a side table until they end.
+The machines take turns claiming slots of a prime-sized table, each along its own hashed permutation, until each has its weighted share. That's Maglev hashing, with weights. Choosing a machine then takes one hash and one read of the table. When membership changes, usually few slots move needlessly, and the open connections in those that move are pinned in a side table until they end.
 
 ## Using it
 Add this folder to your project with `stet add DIR home/slottable`.
@@ -52,7 +52,9 @@ If you don't need pins, use a `SlotTable` by itself.
 
 - A weight is any u32, and only the ratios matter. The list of machines may be empty, or have up to `max_machines`, which is 2^31.
 - To drain a machine, give it a weight of 0. It keeps its connections and gets no new ones, and you can unplug it once `pinned_to(name)` is 0.
-- The hash is XXH64 with fixed seeds, so balancers that are given the same machines build the same table. It isn't secret, so a client that picks its own port can pick its machine.
+- The hash is XXH64 with fixed seeds, so balancers that are given the same machines and size build the same table. It isn't secret, so a client that picks its own port can pick its machine.
+- Pins belong to one `Balancer`. Another one, or a new one after a restart, sends a pinned connection where the table says, and its `pinned_to` doesn't count it.
+- If your program says `must not panic`, Stet won't release it with this package. `must only panic explicitly` works.
 
 ## Speed
 These times are for the default size, on one core of a shared x86-64 machine.
@@ -62,7 +64,7 @@ bench/day.stet plays a busy day, with about 24 machines, 200,000 open connection
 With everything in the cache, bench/main.stet measures about 10 ns for a `route`, 1 ms to build a table, and 2 ms for an update with 100,000 open connections. There a 17th machine takes 898 slots, which moves 1,032 and pins 1.6% of the connections.
 
 - Connections of 13 and 37 bytes are the fastest. Those are the sizes of two addresses, two ports and a protocol, in IPv4 and IPv6. bench/odd.stet times other sizes, and tiny and huge clusters.
-- A slot takes one byte, or four with more than 256 machines, and five during a build. A million slots take 30 ms to build, and 100 million take 16 s.
+- A slot takes one byte, or four with more than 256 machines, and five during a build. An update's report takes eight more for each slot that moved. A million slots take 30 ms to build, and 100 million take 16 s.
 - A pin usually takes 6 to 10 bytes more than its connection, and the next update gives back the room of those that were closed. A few pins, and all those of 64 bytes or more, go in a Map, which takes more.
 - `slot_count` and `pinned_to` only have to look up the name.
 
@@ -72,29 +74,30 @@ The table:
 - The order in which machines are listed never changes the table, and nor do earlier updates.
 - Nothing is routed to a machine that isn't listed, and the table never chooses one whose weight is 0. Nothing is turned away while some machine has a weight.
 - An update reports exactly the slots that changed hands. One that's refused changes nothing.
-- Only a bad size or a repeated name is refused.
+- Only a repeated name, or a size that isn't a prime below 2^31, is refused.
 - A connection's slot is its XXH64 with a seed of 0, scaled to the table's size. That includes the hashes that are written out for 13 and 37 bytes.
 
 The side table, however the hashes of connections collide:
-- An open connection stays with its machine through any series of updates that list both of them, whichever other connections are closed.
+- An open connection stays with its machine, as long as each update lists the connection and the machine.
 - An update reports exactly the listed connections that lost their machine, and those then follow the table.
-- A connection is pinned only if it was listed in the last update and hasn't been closed since. `route` differs from `choose` just when it's pinned.
+- A connection is pinned only if the last update that succeeded listed it, and it hasn't been closed since. `route` differs from `choose` for pinned connections, and for no others.
 - `close` drops its connection's pin, and changes the route of no other.
 - `pin_count` and `pinned_to` are the exact numbers of pinned connections.
-- For a machine whose weight is 0, `pinned_to` is 0 just when no connection is routed to it. Unplugging it then strands nothing, and moves no open connection.
+- A machine whose weight is 0 gets only the connections that `pinned_to` counts. Once that's 0, unplugging it strands nothing, and moves no open connection.
 
 Every call:
 - It finishes, and doesn't panic, unless it's one of the mistakes under "What's checked at run time".
 - Neither `choose` nor `route` allocates.
 
 The proofs stop at these:
-- They can't tell whether you gave `update` every open connection.
+- They can't tell whether you gave `update` every open connection. One that you left out may move, isn't reported as stranded and isn't counted by `pinned_to`.
 - They say nothing about how long a call takes, or about running out of memory.
 - They take the claims of Stet's own libraries as given. XXH64 means the specification in its `xxh` package.
 
 ## What's only tested
-- Which slots each machine claims, and which machines get the spare slots. Balancers of different releases need these as well as the hash in order to agree, so they're compared with a plain version, the Maglev paper's example and a table that a separate program worked out.
-- That few slots move needlessly, and that the hash spreads connections evenly.
+- Which slots each machine claims, and which machines get the spare slots. Balancers of different releases need these as well as the hash in order to agree, so they're compared with a plain version, the Maglev paper's example and tables that a separate program worked out.
+- That few slots move needlessly. At the default size it's usually under 1% of the table, but a rare pair of names can make it over 20%.
+- That the hash spreads connections evenly.
 - That few pins go in the Map.
 
 The whole balancer is also compared with a plain one that keeps its pins in a Map.
