@@ -1,26 +1,28 @@
 # Notes
 
 ## Open questions
-- **Who knows which connections are open?** The spec asks for a *small* side table, so the package
-  doesn't record every connection. The caller lists its open connections when membership changes,
-  and only those that the new table would send elsewhere are pinned. A connection that the caller
-  leaves out counts as ended.
-- **When is a machine "available"?** Here, whenever its name is in the latest list of machines, at
-  any weight. The package does no health checks.
-- **Does a connection have to stay with its machine when the balancer restarts?** Here it doesn't,
-  since pins can't be saved or shared. REVIEWS.md has this and the other choices for the owner.
+None about the spec. REVIEWS.md has some choices for the owner.
 
 ## Rules that always hold
 1. Each machine's slot count is within one of its exact weighted share.
 2. The order in which I list the machines never changes the table.
-3. An open connection stays with its machine for as long as that machine is available.
+3. An open connection stays with its machine for as long as that machine is available, which means
+   listed, at any weight. A `Balancer` takes my list of open connections, and a `LearningBalancer`
+   needs none. Connections needn't survive a restart.
 4. Nothing is sent to a machine that I've unplugged, and nothing is turned away while some machine
    has a weight.
 5. The report of a change has every slot that changed hands, and no other.
-6. The side table holds only open connections that would otherwise go to the wrong machine.
+6. A `Balancer` pins only open connections that would otherwise go to the wrong machine. A
+   `LearningBalancer` remembers only open ones that the table would send elsewhere, or whose slot
+   recently changed hands. The rest don't pile up in memory, even if I only ever send packets.
 7. Once `pinned_to` is 0 for a machine whose weight is 0, I can unplug it and strand nothing.
+   Unplugging a machine that a `LearningBalancer` calls safe moves no open connection, and nothing
+   goes to it until a change gives it a slot.
 8. Balancers of different releases that are given the same machines and size choose alike.
 9. Every call finishes, and panics only for one of the mistakes that README.md lists.
+10. A refused change changes nothing, not even a `LearningBalancer`'s clock.
+11. No ordinary packet goes through all that's remembered. With nothing remembered and no recent
+    change, a packet costs about what a `Balancer`'s does, and allocates nothing.
 
 ## Other rules that a user would notice
 - Names are compared byte for byte, so "Pi" and "pi" are two machines. Any text is a name.
@@ -31,3 +33,8 @@
   stranded.
 - A pin lasts until `close`, or an update that doesn't need it. Until then, a new connection with
   the same bytes goes to the pinned machine, even one that's draining.
+- In a `LearningBalancer`, a later packet of a connection that isn't open goes where the slot's
+  silent connections are, if it may still have any on a former owner. That machine may be draining,
+  and the connection may be one that I've just closed. Otherwise it goes to the table's choice.
+- A machine with no slot and no open connection may be called safe before the idle limit has passed,
+  if no silent connection could be on it.
