@@ -7,6 +7,8 @@ pub type Owners { narrow: List<u8> = [], wide: List<u32> = [] }
 
 pub Owners is Equal
 
+pub fn Owners.empty() -> Owners { Owners {} }
+
 pub fn Owners.of(take positions: List<u32>) -> Owners {
   claim result.list() == old positions
 

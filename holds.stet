@@ -1,0 +1,83 @@
+// Where a slot's silent connections are, after the slot has changed hands.
+//
+// Most connections aren't remembered, so a change can't tell which of them are open. It does know
+// that all those of one slot are on one machine. So the slot is held for that machine until each of
+// them has either sent a packet or been silent for too long.
+//
+// A `horizon` is the earliest time that still counts as recent.
+import ./lookup { SlotTable }
+import ./owners { Owners }
+
+// The slot's connections that aren't remembered are on the machine at this position in the table's
+// list, and none of them has sent a packet after `since`.
+pub data Hold { position: Int, since: u64 }
+
+// Slots share a few distinct holds, so a slot usually takes one byte, which is an index in those.
+pub type Holds { distinct: List<Hold?>, indexes: Owners, latest: u64 }
+
+pub fn Holds.empty() -> Holds { Holds { distinct: [], indexes: Owners.empty(), latest: 0 } }
+
+// Returns the holds for a change from `before` to `next`. `new_positions` says where each of the
+// old machines is in the new list.
+pub fn Holds.after_change(
+  self,
+  before: SlotTable,
+  next: SlotTable,
+  new_positions: [Int?],
+  now: u64,
+  horizon: u64,
+) -> Holds {
+  var numbered = Map<Hold?, Bool>(), indexes = List<u32>(), latest: u64? = none
+  _ = numbered.position_or_insert(none, true)
+  indexes.reserve(next.size)
+  for slot in 0..next.size {
+    hold = carried_over(@standing(slot, before, now, horizon), slot, next, new_positions)
+    if hold is some(held) {
+      latest = max(latest else 0, held.since)
+      indexes.push(u32(numbered.position_or_insert(hold, true)))
+    } else {
+      indexes.push(0)
+    }
+  }
+
+  since = latest else return Holds.empty()
+  Holds { distinct: numbered.keys(), indexes: Owners.of(indexes), latest: since }
+}
+
+// Where a slot's unremembered connections are. A second change doesn't renew a hold, since every
+// connection that has sent a packet in between is remembered.
+inline fn Holds.standing(self, slot: Int, slots: SlotTable, now: u64, horizon: u64) -> Hold? {
+  @get(slot, horizon) else Hold { position: try slots.owner_position(slot), since: now }
+}
+
+// There's nothing to hold if the machine is left out, or if it has the slot.
+inline fn carried_over(
+  standing: Hold?,
+  slot: Int,
+  next: SlotTable,
+  new_positions: [Int?],
+) -> Hold? {
+  hold = try standing
+  position = try new_positions[hold.position]
+  if next.owner_position(slot) == position { none } else { Hold { position, since: hold.since } }
+}
+
+// Returns a slot's hold, unless it has lapsed.
+pub inline fn Holds.get(self, slot: Int, horizon: u64) -> Hold? {
+  hold = try @distinct[try @indexes.get(slot)]
+  if hold.since >= horizon { hold } else { none }
+}
+
+// Whether any slot is still held for this machine.
+pub fn Holds.has_any_for(self, position: Int, horizon: u64) -> Bool {
+  @distinct.any(
+    found => found is some(hold) and hold.position == position and hold.since >= horizon
+  )
+}
+
+pub inline fn Holds.is_empty(self) -> Bool { @distinct.is_empty() }
+
+// Frees the holds once they have all lapsed.
+pub inline fn Holds.sweep(edit self, horizon: u64) {
+  if @latest < horizon and not @is_empty() { self = Holds.empty() }
+}
