@@ -1,0 +1,38 @@
+fn seen_at(time: u64) -> Entry { Entry { position: 3, last_seen: time, since: time } }
+
+fn crowd(count: Size, time: u64) -> Memory {
+  var memory = Memory.empty()
+  for i in 0..count { memory.put("client{i}", seen_at(time)) }
+  memory
+}
+
+test "an entry that has lapsed is absent, even before it's swept" {
+  memory = crowd(2, 10)
+  expect memory.get("client0", 10) == seen_at(10) and memory.count(10) == 2
+  expect memory.has_any_on(3, 10) and not memory.has_any_on(2, 10)
+  expect memory.get("client0", 11) is none and memory.count(11) == 0
+  expect not memory.has_any_on(3, 11)
+}
+
+test "each sweep frees at most one entry, and in the end all the room" {
+  var memory = crowd(50, 10)
+  for left in reverse 0..50 { expect memory.sweep(11) and memory.entries.size == left }
+  expect not memory.is_freed()
+  expect not memory.sweep(11) and memory.is_freed()
+}
+
+test "a pass keeps what hasn't lapsed, and gives back the room of the rest" {
+  var memory = crowd(50, 10)
+  lasting = "client{each(0, 20, 49)}"
+  memory.put(lasting, seen_at(11))
+  for _ in 0..51 { memory.sweep(11) }
+  expect memory.get(lasting, 11) == seen_at(11) and memory.entries.size == 1 and memory.peak == 1
+}
+
+test "a pass goes on after entries are removed under it" {
+  var memory = crowd(10, 10)
+  memory.sweep(10)
+  for i in 0..7 { memory.remove("client{i}") }
+  for _ in 0..3 { expect memory.sweep(11) }
+  expect memory.entries.is_empty()
+}
