@@ -5,6 +5,8 @@
 // them has either sent a packet or been silent for too long.
 //
 // A `horizon` is the earliest time that still counts as recent.
+import bitset { BitSet }
+
 import ./lookup { SlotTable }
 import ./owners { Owners }
 
@@ -66,6 +68,16 @@ inline fn carried_over(
 pub inline fn Holds.get(self, slot: Int, horizon: u64) -> Hold? {
   hold = try @distinct[try @indexes.get(slot)]
   if hold.since >= horizon { hold } else { none }
+}
+
+// Returns the slots that have a hold, in a table of this size.
+pub fn Holds.held_slots(self, size: Size, horizon: u64) -> BitSet {
+  var held = BitSet.new()
+  for slot in 0..size {
+    if @get(slot, horizon) is not none { held.add(slot) }
+  }
+
+  held
 }
 
 // Whether any slot is still held for this machine.

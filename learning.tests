@@ -1,0 +1,136 @@
+import ./clusters { cluster }
+
+const a = "laptop:50123"
+const b = "laptop:50124"
+const c = "laptop:50126"
+const d = "laptop:50132"
+
+fn only_pi(idle_limit: u64 = 100) -> LearningBalancer {
+  LearningBalancer.new(cluster([("pi", 1)]), idle_limit)
+}
+
+fn LearningBalancer.first(edit self, connection: Str, time: u64) -> Text {
+  copy (@route(connection, time, is_first: true)?.name else "nobody")
+}
+
+fn LearningBalancer.later(edit self, connection: Str, time: u64) -> Text {
+  copy (@route(connection, time, is_first: false)?.name else "nobody")
+}
+
+fn LearningBalancer.change_to(edit self, members: [(Str, u32)], time: u64) {
+  _ = @update(cluster(members), time)
+}
+
+fn LearningBalancer.add_rock(edit self, time: u64) { @change_to([("pi", 1), ("rock", 4)], time) }
+
+fn LearningBalancer.remembered_at(edit self, time: u64) -> Int {
+  @advance(time)
+  @remembered_count()
+}
+
+test "it's refused for the same reasons as a table" {
+  expect LearningBalancer.new([], 100, 30) fails InvalidSize { size: 30 }
+  expect LearningBalancer.new(cluster([("pi", 1), ("pi", 2)]), 100) fails DuplicateName {
+    name: "pi",
+  }
+}
+
+test "connections that were silent through a change stay with their machine" {
+  var balancer = only_pi()
+  expect balancer.first(a, 0) == "pi" and balancer.first(d, 0) == "pi"
+  expect balancer.remembered_count() == 0
+
+  change = balancer.update(cluster([("pi", 1), ("rock", 4)]), 10)
+  expect change.moved_slots.size == 52_430 and change.previous == only_pi().slots
+  expect balancer.first(b, 20) == "rock"
+  expect balancer.later(a, 100) == "pi" and balancer.later(d, 100) == "pi"
+  expect balancer.later(b, 100) == "rock"
+  expect balancer.remembered_at(111) == 1
+
+  balancer.close(a)
+  expect balancer.remembered_count() == 0
+}
+
+test "connections from before, between and after two changes each keep their machine" {
+  var balancer = only_pi()
+  expect balancer.first(a, 0) == "pi"
+  balancer.add_rock(10)
+  expect balancer.first(b, 20) == "rock"
+  balancer.change_to([("pi", 1), ("rock", 4), ("zero", 5)], 30)
+  expect balancer.first(c, 40) == "zero"
+  expect balancer.later(a, 50) == "pi" and balancer.later(b, 50) == "rock"
+  expect balancer.later(c, 50) == "zero"
+  expect balancer.remembered_at(131) == 2
+}
+
+test "a connection doesn't go back to a machine that was left out" {
+  var balancer = only_pi()
+  expect balancer.first(a, 0) == "pi"
+  balancer.add_rock(10)
+  if each(true, false) { expect balancer.later(a, 20) == "pi" }
+  balancer.change_to([("rock", 4), ("zero", 5)], 30)
+  balancer.change_to([("pi", 1), ("rock", 4), ("zero", 0)], 40)
+  expect balancer.later(a, 50) == "zero" and balancer.first(b, 50) == "rock"
+}
+
+test "a connection ends once it has been silent for longer than the limit" {
+  var balancer = only_pi()
+  expect balancer.first(a, 0) == "pi"
+  balancer.add_rock(10)
+  expect balancer.later(a, 100) == "pi" and balancer.later(a, 200) == "pi"
+  expect balancer.remembered_at(300) == 1
+  expect balancer.remembered_at(301) == 0 and balancer.later(a, 301) == "rock"
+}
+
+test "a refused change and an earlier time leave the clock alone, and a first packet starts afresh" {
+  var balancer = only_pi()
+  expect balancer.first(a, 0) == "pi"
+  balancer.add_rock(10)
+  expect balancer.later(a, 20) == "pi"
+  expect balancer.change_to([("pi", 1), ("pi", 1)], 500) fails DuplicateName { name: "pi" }
+  expect balancer.later(a, 5) == "pi" and balancer.later(a, 120) == "pi"
+  expect balancer.first(a, 120) == "rock" and balancer.later(a, 121) == "rock"
+}
+
+test "a slot that comes back and moves again is held from the later change" {
+  var balancer = only_pi()
+  balancer.add_rock(10)
+  balancer.change_to([("pi", 1), ("rock", 0)], 20)
+  expect balancer.first(a, 90) == "pi"
+  balancer.add_rock(100)
+  expect balancer.later(a, 190) == "pi"
+}
+
+test "the largest limit and time work, through a spell when no machine has a weight" {
+  last = u64.max_value()
+  var balancer = only_pi(last)
+  expect balancer.first(a, 0) == "pi"
+  balancer.change_to([("pi", 0)], 10)
+  expect balancer.first(b, 20) == "nobody"
+  balancer.add_rock(last)
+  expect balancer.later(a, last) == "pi" and balancer.first(b, last) == "rock"
+}
+
+test "entries don't pile up when nothing but packets follows a change" {
+  var balancer = only_pi(5000)
+  balancer.change_to([("pi", 0), ("rock", 1)], 0)
+
+  // Each client sends one packet, and is never closed.
+  for time in 0..12_000 { _ = balancer.later("client{time}", u64(time)) }
+  expect balancer.memory.entries.size < 5000
+  for time in 12_000..16_000 { _ = balancer.later("client{time}", u64(time)) }
+  expect balancer.is_settled and balancer.memory.entries.is_empty()
+}
+
+test "a packet frees only a few of the entries that lapse together, and a time alone frees them all" {
+  var balancer = only_pi()
+  balancer.add_rock(10)
+  for i in 0..1000 { _ = balancer.first("client{i}", 10) }
+  stored = balancer.memory.entries.size
+  expect stored > 700 and balancer.remembered_count() == stored
+
+  _ = balancer.later(a, 111)
+  expect balancer.remembered_count() == 0 and balancer.memory.entries.size == stored - 2
+  balancer.advance(111)
+  expect balancer.is_settled
+}
