@@ -157,6 +157,15 @@ pub fn LearningBalancer.update(edit self, machines: [Machine], time: u64) -> Tab
   TableChange { previous: replace(edit @slots, next), moved_slots }
 }
 
+// Whether the named machine has no slot and no open connection, even a silent one. If so, nothing
+// goes to it until a change gives it a slot.
+pub fn LearningBalancer.is_safe_to_unplug(self, name: Str) -> Bool {
+  position = roster.position(@slots.machines, name) else return true
+  @slots.slot_count(name) == 0
+    and not @holds.has_any_for(position, @horizon())
+    and not @memory.has_any_on(position, @horizon())
+}
+
 // Returns how many connections it remembers, as of the latest time. This looks at each of them.
 pub fn LearningBalancer.remembered_count(self) -> Int { @memory.count(@horizon()) }
 

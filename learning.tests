@@ -82,6 +82,29 @@ test "a connection ends once it has been silent for longer than the limit" {
   expect balancer.remembered_at(301) == 0 and balancer.later(a, 301) == "rock"
 }
 
+test "a drained machine is safe to unplug once its last connection has closed" {
+  var balancer = only_pi()
+  expect balancer.first(a, 0) == "pi"
+  balancer.change_to([("pi", 0), ("rock", 4)], 10)
+  expect not balancer.is_safe_to_unplug("pi")
+  expect balancer.later(a, 100) == "pi"
+
+  balancer.advance(111)
+  expect not balancer.is_safe_to_unplug("pi") and not balancer.is_safe_to_unplug("rock")
+  expect balancer.is_safe_to_unplug("nuc")
+  balancer.close(a)
+  expect balancer.is_safe_to_unplug("pi")
+}
+
+test "later changes don't put off the time when a drained machine is safe" {
+  var balancer = only_pi()
+  balancer.change_to([("pi", 0), ("rock", 4)], 10)
+  balancer.change_to([("pi", 0), ("rock", 0), ("zero", 5)], 110)
+  expect not balancer.is_safe_to_unplug("pi")
+  balancer.advance(111)
+  expect balancer.is_safe_to_unplug("pi") and balancer.later(a, 111) == "zero"
+}
+
 test "a refused change and an earlier time leave the clock alone, and a first packet starts afresh" {
   var balancer = only_pi()
   expect balancer.first(a, 0) == "pi"
