@@ -135,26 +135,36 @@ pub fn LearningBalancer.update(edit self, machines: [Machine], time: u64) -> Tab
   new_positions = roster.positions_in(@slots.machines, next.machines)
   holds = @holds.after_change(@slots, next, new_positions, @now, @horizon())
 
-  var memory = Memory.empty(), watched = holds.held_slots(next.size, @horizon())
-  for connection, entry in @memory.entries {
-    if entry.since < @horizon() { continue }
+  horizon = @horizon()
+  @memory.revise((connection, entry) => {
+    carried_over(connection, entry, next, new_positions, holds, horizon)
+  })
 
-    slot = next.slot_of(connection)
-    owner = next.owner_position(slot)
-    home = new_positions[entry.position] else owner
-    if entry_for(home, entry.last_seen, owner, holds.get(slot, @horizon())) is some(kept) {
-      memory.put(connection, kept)
-      watched.add(slot)
-    }
-  }
+  @watched = holds.held_slots(next.size, horizon)
+  for connection, _ in @memory.entries { @watched.add(next.slot_of(connection)) }
 
   moved_slots = @slots.moved_slots(next)
-  @is_settled = holds.is_empty() and memory.is_freed()
+  @is_settled = holds.is_empty() and @memory.is_freed()
   @answers = answers_for(next)
   @holds = holds
-  @memory = memory
-  @watched = watched
   TableChange { previous: replace(edit @slots, next), moved_slots }
+}
+
+// Returns what an entry becomes in a change, given the new table and its holds.
+inline fn carried_over(
+  connection: [u8],
+  entry: Entry,
+  next: SlotTable,
+  new_positions: [Int?],
+  holds: Holds,
+  horizon: u64,
+) -> Entry? {
+  if entry.since < horizon { return none }
+
+  slot = next.slot_of(connection)
+  owner = next.owner_position(slot)
+  home = new_positions[entry.position] else owner
+  entry_for(home, entry.last_seen, owner, holds.get(slot, horizon))
 }
 
 // Whether the named machine has no slot and no open connection, even a silent one. If so, nothing

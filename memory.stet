@@ -36,6 +36,13 @@ pub fn Memory.put(edit self, connection: [u8], entry: Entry) {
 
 pub fn Memory.remove(edit self, connection: [u8]) { @entries.swap_remove(connection) }
 
+// Replaces each entry, or removes it if `revised` gives none. Building a second Map would double
+// the memory that's needed.
+pub inline fn Memory.revise(edit self, revised: pure fn([u8], Entry) -> Entry?) {
+  @entries.retain((connection, entry) => revised(connection, entry) is not none)
+  for connection, edit entry in @entries { entry = revised(connection, entry) else never }
+}
+
 pub fn Memory.count(self, horizon: u64) -> Int {
   @entries.count((_, entry) => entry.since >= horizon)
 }
