@@ -33,9 +33,6 @@ pub data TableChange {
   moved_slots: List<Int>,
 }
 
-// A packet adds at most one entry, so the sweep has to look at more than one to keep up.
-const sweeps_per_packet = 2
-
 // Starts with the table that SlotTable.new builds, and a clock at 0. A connection ends once it has
 // been silent for longer than `idle_limit`, which is in the same unit as the times.
 pub fn LearningBalancer.new(
@@ -74,18 +71,18 @@ pub inline fn LearningBalancer.route(
 
 // Returns the position of a packet's machine, and remembers the connection if it has to.
 fn LearningBalancer.learn(edit self, connection: [u8], slot: Int, is_first: Bool) -> Int? {
-  for _ in 0..sweeps_per_packet { @sweep() }
+  @sweep()
 
   owner = @slots.owner_position(slot)
   if not @watched.has(slot) { return owner }
 
-  hold = @holds.get(slot, @horizon())
-  position = if is_first {
-    owner
-  } else {
-    @memory.get(connection, @horizon())?.position else hold?.position else owner
-  }
+  if not is_first and @memory.renew(connection, @now, @horizon()) is some(home) { return home }
 
+  // This packet may add an entry, and one sweep for each would never gain on them.
+  @sweep()
+
+  hold = @holds.get(slot, @horizon())
+  position = if is_first { owner } else { hold?.position else owner }
   match entry_for(position, @now, owner, hold) {
     some(entry) => @memory.put(connection, entry)
     none => @memory.remove(connection)
@@ -97,10 +94,12 @@ fn LearningBalancer.learn(edit self, connection: [u8], slot: Int, is_first: Bool
 // Returns the entry for a connection that's on the machine at `home`, or none if it needs none.
 inline fn entry_for(home: Int?, last_seen: u64, owner: Int?, hold: Hold?) -> Entry? {
   position = try home
-  if position != owner { return Entry { position, last_seen, since: last_seen } }
+  if position != owner {
+    return Entry { position, last_seen, needed_at: memory.always }
+  }
 
   // It's where the table says, so its entry only has to outlast the hold that says otherwise.
-  Entry { position, last_seen, since: min(last_seen, (try hold).since) }
+  Entry { position, last_seen, needed_at: (try hold).since }
 }
 
 // Ends a connection. It's harmless to call this for one that isn't open.
@@ -159,7 +158,7 @@ inline fn carried_over(
   holds: Holds,
   horizon: u64,
 ) -> Entry? {
-  if entry.since < horizon { return none }
+  if entry.has_lapsed(horizon) { return none }
 
   slot = next.slot_of(connection)
   owner = next.owner_position(slot)

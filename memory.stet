@@ -6,8 +6,13 @@
 // A `horizon` is the earliest time that still counts as recent.
 
 // A connection is on the machine at this position in the table's list, and sent its latest packet
-// at `last_seen`. The entry lapses once `since` isn't recent.
-pub data Entry { position: Int, last_seen: u64, since: u64 }
+// at `last_seen`. The entry lapses once that or `needed_at` isn't recent.
+pub data Entry { position: Int, last_seen: u64, needed_at: u64 }
+
+// The `needed_at` of an entry that's needed for as long as its connection is open.
+pub const always = u64.max_value()
+
+pub inline fn Entry.has_lapsed(self, horizon: u64) -> Bool { min(@last_seen, @needed_at) < horizon }
 
 pub type Memory {
   pub readonly entries: Map<List<u8>, Entry> = Map(),
@@ -22,9 +27,13 @@ pub type Memory {
 
 pub fn Memory.empty() -> Memory { Memory {} }
 
-pub inline fn Memory.get(self, connection: [u8], horizon: u64) -> Entry? {
-  entry = try @entries.get(connection)
-  if entry.since >= horizon { entry } else { none }
+// If a connection is remembered, notes that it was seen now, and returns its machine's position.
+pub inline fn Memory.renew(edit self, connection: [u8], now: u64, horizon: u64) -> Int? {
+  edit entry = @entries.get(connection) else return none
+  if entry.has_lapsed(horizon) { return none }
+
+  entry.last_seen = now
+  entry.position
 }
 
 pub fn Memory.put(edit self, connection: [u8], entry: Entry) {
@@ -44,12 +53,12 @@ pub inline fn Memory.revise(edit self, revised: pure fn([u8], Entry) -> Entry?) 
 }
 
 pub fn Memory.count(self, horizon: u64) -> Int {
-  @entries.count((_, entry) => entry.since >= horizon)
+  @entries.count((_, entry) => not entry.has_lapsed(horizon))
 }
 
 // Whether any connection is remembered on this machine.
 pub fn Memory.has_any_on(self, position: Int, horizon: u64) -> Bool {
-  @entries.any((_, entry) => entry.position == position and entry.since >= horizon)
+  @entries.any((_, entry) => entry.position == position and not entry.has_lapsed(horizon))
 }
 
 // Whether it has no entries, even lapsed ones, and has given back their room.
@@ -64,7 +73,7 @@ pub inline fn Memory.sweep(edit self, horizon: u64) -> ignorable Bool {
 
   if @unswept == 0 or @unswept > @entries.size { @unswept = @entries.size }
   @unswept -= 1
-  if @entries.value_at(@unswept).since < horizon {
+  if @entries.value_at(@unswept).has_lapsed(horizon) {
     @free(@unswept)
     return true
   }

@@ -1,4 +1,4 @@
-fn seen_at(time: u64) -> Entry { Entry { position: 3, last_seen: time, since: time } }
+fn seen_at(time: u64) -> Entry { Entry { position: 3, last_seen: time, needed_at: always } }
 
 fn crowd(count: Size, time: u64) -> Memory {
   var memory = Memory.empty()
@@ -7,11 +7,18 @@ fn crowd(count: Size, time: u64) -> Memory {
 }
 
 test "an entry that has lapsed is absent, even before it's swept" {
-  memory = crowd(2, 10)
-  expect memory.get("client0", 10) == seen_at(10) and memory.count(10) == 2
+  var memory = crowd(2, 10)
+  expect memory.renew("client0", 10, 10) == 3 and memory.count(10) == 2
   expect memory.has_any_on(3, 10) and not memory.has_any_on(2, 10)
-  expect memory.get("client0", 11) is none and memory.count(11) == 0
+  expect memory.renew("client0", 20, 11) is none and memory.count(11) == 0
   expect not memory.has_any_on(3, 11)
+}
+
+test "a renewed entry lasts longer, but only while it's needed" {
+  var memory = Memory.empty()
+  memory.put("client", Entry { position: 3, last_seen: 10, needed_at: 15 })
+  expect memory.renew("client", 20, 10) == 3
+  expect memory.count(15) == 1 and memory.count(16) == 0
 }
 
 test "each sweep frees at most one entry, and in the end all the room" {
@@ -26,7 +33,9 @@ test "a pass keeps what hasn't lapsed, and gives back the room of the rest" {
   lasting = "client{each(0, 20, 49)}"
   memory.put(lasting, seen_at(11))
   for _ in 0..51 { memory.sweep(11) }
-  expect memory.get(lasting, 11) == seen_at(11) and memory.entries.size == 1 and memory.peak == 1
+  expect memory.entries.get(lasting) == seen_at(11)
+    and memory.entries.size == 1
+    and memory.peak == 1
 }
 
 test "a pass goes on after entries are removed under it" {
