@@ -2,23 +2,23 @@
 import random { Rng }
 import slottable { Balancer, Machine }
 
-const usual_machines = 24
-const open_connections = 200_000
-const changes = 200
+pub const usual_machines = 24
+pub const open_connections = 200_000
+pub const changes = 200
 
 // Between two changes, this many connections are replaced, with some packets before each.
-const closes_per_change = 20_000
-const packets_per_close = 50
+pub const closes_per_change = 20_000
+pub const packets_per_close = 50
 
 // Four in five have the 13 bytes of IPv4 addresses, ports and a protocol. IPv6 takes 37.
-fn new_connection(edit rng: Rng) -> List<u8> {
+pub fn new_connection(edit rng: Rng) -> List<u8> {
   rng.bytes(if rng.below(5) == 0 { 37 } else { 13 })
 }
 
-fn new_weight(edit rng: Rng) -> u32 { u32(1 + rng.below(16)) }
+pub fn new_weight(edit rng: Rng) -> u32 { u32(1 + rng.below(16)) }
 
 // One machine joins, is unplugged, is drained or gets a new weight.
-fn change_one(edit machines: List<Machine>, newcomer: Str, edit rng: Rng) {
+pub fn change_one(edit machines: List<Machine>, newcomer: Str, edit rng: Rng) {
   chosen = rng.below(machines.size)
   match rng.below(4) {
     0 => machines[chosen].weight = 0
@@ -37,7 +37,7 @@ fn change_one(edit machines: List<Machine>, newcomer: Str, edit rng: Rng) {
   }
 }
 
-fn mix(edit checksum: Int, value: Int) { checksum = checksum *% 31 +% value }
+pub fn mix(edit checksum: Int, value: Int) { checksum = checksum *% 31 +% value }
 
 fn main() {
   var rng = random.new(1)

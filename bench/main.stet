@@ -1,5 +1,5 @@
 // Times lookups, builds and updates on a table of the default size.
-import slottable { Balancer, Machine, SlotTable }
+import slottable { Balancer, LearningBalancer, Machine, SlotTable }
 import extra/timing
 
 fn boards(count: Size) -> List<Machine> {
@@ -17,6 +17,10 @@ fn main() {
   Console.print("A 17th machine takes {grown.slots.slot_count("board16")} slots.")
   Console.print("That moves {change.moved_slots.size}, and pins {grown.pin_count()} connections.")
 
+  var quiet = LearningBalancer.new(boards(16), 100)
+  var learning = copy quiet
+  _ = learning.update(boards(17), 0)
+
   lookups = timing.inputs(open)
   few = timing.inputs([boards(17)])
   many = timing.inputs([boards(1000)])
@@ -24,6 +28,16 @@ fn main() {
     bench.time("choose", lookups, connection => settled.slots.choose(connection)?.weight)
     bench.time("route, no pins", lookups, connection => settled.route(connection)?.weight)
     bench.time("route, with pins", lookups, connection => grown.route(connection)?.weight)
+    bench.time(
+      "packet, no change",
+      lookups,
+      connection => quiet.route(connection, 0, false)?.weight,
+    )
+    bench.time(
+      "packet, after one",
+      lookups,
+      connection => learning.route(connection, 0, false)?.weight,
+    )
     bench.time("build, 17 machines", few, machines => SlotTable.new(machines))
     bench.time("build, 1000 machines", many, machines => SlotTable.new(machines))
     bench.time("update, 100,000 open", few, machines => {
