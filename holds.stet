@@ -16,8 +16,16 @@ pub data Hold { position: Int, since: u64 }
 
 // Slots share a few distinct holds, so a slot usually takes one byte, which is an index in those.
 pub type Holds { distinct: List<Hold?>, indexes: Owners, latest: u64 }
+  claim every index in @indexes.list() { index < @distinct.size }
+  claim every found in @distinct {
+    if found is some(hold) { hold.since <= @latest }
+  }
 
-pub fn Holds.empty() -> Holds { Holds { distinct: [], indexes: Owners.empty(), latest: 0 } }
+pub fn Holds.empty() -> Holds {
+  claim result.is_empty()
+
+  Holds { distinct: [], indexes: Owners.empty(), latest: 0 }
+}
 
 // Returns the holds for a change from `before` to `next`. `new_positions` says where each of the
 // old machines is in the new list.
@@ -29,10 +37,33 @@ pub fn Holds.after_change(
   now: u64,
   horizon: u64,
 ) -> Holds {
+  proved require @fits(before), new_positions.size == before.machines.size
+
+  claim every slot: Int {
+    result.stored(slot)
+      == if 0 <= slot < next.size {
+        carried_over(@standing(slot, before, now, horizon), slot, next, new_positions)
+      } else {
+        none
+      }
+  }
+
   var numbered = Map<Hold?, Bool>(), indexes = List<u32>(), latest: u64? = none
   _ = numbered.position_or_insert(none, true)
   indexes.reserve(next.size)
   for slot in 0..next.size {
+    invariant indexes.size == slot and 1 <= numbered.size <= slot + 1
+    invariant numbered.keys()[0] is none
+    invariant every earlier, index in indexes {
+      index < numbered.size
+        and numbered.keys()[index]
+          == carried_over(@standing(earlier, before, now, horizon), earlier, next, new_positions)
+    }
+
+    invariant every found, _ in numbered {
+      if found is some(held) { latest is some(time) and held.since <= time }
+    }
+
     hold = carried_over(@standing(slot, before, now, horizon), slot, next, new_positions)
     if hold is some(held) {
       latest = max(latest else 0, held.since)
@@ -48,17 +79,19 @@ pub fn Holds.after_change(
 
 // Where a slot's unremembered connections are. A second change doesn't renew a hold, since every
 // connection that has sent a packet in between is remembered.
-inline fn Holds.standing(self, slot: Int, slots: SlotTable, now: u64, horizon: u64) -> Hold? {
+pub inline fn Holds.standing(self, slot: Int, slots: SlotTable, now: u64, horizon: u64) -> Hold? {
   @get(slot, horizon) else Hold { position: try slots.owner_position(slot), since: now }
 }
 
 // There's nothing to hold if the machine is left out, or if it has the slot.
-inline fn carried_over(
+pub inline fn carried_over(
   standing: Hold?,
   slot: Int,
   next: SlotTable,
   new_positions: [Int?],
 ) -> Hold? {
+  proved require if standing is some(hold) { 0 <= hold.position < new_positions.size }
+
   hold = try standing
   position = try new_positions[hold.position]
   if next.owner_position(slot) == position { none } else { Hold { position, since: hold.since } }
@@ -66,15 +99,26 @@ inline fn carried_over(
 
 // Returns a slot's hold, unless it has lapsed.
 pub inline fn Holds.get(self, slot: Int, horizon: u64) -> Hold? {
-  hold = try @distinct[try @indexes.get(slot)]
+  hold = try @stored(slot)
   if hold.since >= horizon { hold } else { none }
 }
 
+// Returns a slot's hold, even if it has lapsed.
+pub inline fn Holds.stored(self, slot: Int) -> Hold? { @distinct[try @indexes.get(slot)] }
+
 // Returns the slots that have a hold, in a table of this size.
-pub fn Holds.held_slots(self, size: Size, horizon: u64) -> BitSet {
+pub fn Holds.held_slots(self, size: Size) -> BitSet {
+  claim every slot in 0..size {
+    if @stored(slot) is not none { result.has(slot) }
+  }
+
   var held = BitSet.new()
   for slot in 0..size {
-    if @get(slot, horizon) is not none { held.add(slot) }
+    invariant every earlier in 0..slot {
+      if @stored(earlier) is not none { held.has(earlier) }
+    }
+
+    if @stored(slot) is not none { held.add(slot) }
   }
 
   held
@@ -82,14 +126,36 @@ pub fn Holds.held_slots(self, size: Size, horizon: u64) -> BitSet {
 
 // Whether any slot is still held for this machine.
 pub fn Holds.has_any_for(self, position: Int, horizon: u64) -> Bool {
+  claim if not result {
+    every slot: Int { @get(slot, horizon)?.position != position }
+  }
+
   @distinct.any(
     found => found is some(hold) and hold.position == position and hold.since >= horizon
   )
 }
 
-pub inline fn Holds.is_empty(self) -> Bool { @distinct.is_empty() }
+pub inline fn Holds.is_empty(self) -> Bool {
+  claim if result {
+    every slot: Int { @stored(slot) is none }
+  }
+
+  @distinct.is_empty()
+}
 
 // Frees the holds once they have all lapsed.
 pub inline fn Holds.sweep(edit self, horizon: u64) {
+  claim every slot: Int { @get(slot, horizon) == (old self).get(slot, horizon) }
+  claim identical(self, old self) or @is_empty()
+
   if @latest < horizon and not @is_empty() { self = Holds.empty() }
+}
+
+// Whether each hold is for one of this table's machines.
+pub spec fn Holds.fits(self, slots: SlotTable) -> Bool {
+  every slot: Int {
+    if @stored(slot) is some(hold) {
+      0 <= slot < slots.size and 0 <= hold.position < slots.machines.size
+    }
+  }
 }

@@ -4,10 +4,13 @@
 // the slot's owner. It gets an entry only if the other two wouldn't keep it in the right place.
 import bitset { BitSet }
 
+import ./hashing { true_hash }
 import ./holds { Hold, Holds }
 import ./lookup { InvalidSize, SlotTable }
 import ./memory { Entry, Memory }
 import ./roster { DuplicateName, Machine }
+
+part proofs/learning
 
 pub type LearningBalancer {
   pub readonly slots: SlotTable,
@@ -24,6 +27,17 @@ pub type LearningBalancer {
   // Whether there's no hold or entry left, even one that has lapsed.
   is_settled: Bool = true,
 }
+  claim @answers.size == @slots.machines.size
+  claim every position, answer in @answers { answer.value == @slots.machines[position] }
+  claim @holds.fits(@slots)
+  claim every slot: Int {
+    if @holds.stored(slot) is not none { @watched.has(slot) }
+  }
+  claim every connection, entry in @memory.entries {
+    @watched.has(slot_in(@slots, connection))
+      and is_sound(entry, slot_in(@slots, connection), @slots, @holds)
+  }
+  claim if @is_settled { @holds.is_empty() and @memory.entries.is_empty() }
 
 // What an update did.
 pub data TableChange {
@@ -42,6 +56,16 @@ pub fn LearningBalancer.new(
 ) -> LearningBalancer fails InvalidSize | DuplicateName {
   require machines.size <= roster.max_machines
 
+  claim succeeds == lookup.can_build(machines, size)
+  claim if succeeds {
+    result.slots == SlotTable.new(machines, size)
+      and result.idle_limit == idle_limit
+      and result.now == 0
+  }
+
+  claim never panics
+  claim terminates
+
   slots = SlotTable.new(machines, size)
   LearningBalancer { answers: answers_for(slots), slots, idle_limit }
 }
@@ -58,6 +82,13 @@ pub inline fn LearningBalancer.route(
   time: u64,
   is_first: Bool,
 ) -> Frozen<Machine>? {
+  claim @is_at(time, old self) and identical(@slots, old @slots)
+  claim if result is some(machine) { @slots.machines.has(machine.value) }
+  claim if result is none { @slots.machines.all(machine => machine.weight == 0) }
+  claim if is_first { result?.value == @slots.choose(connection) }
+  claim never panics
+  claim terminates
+
   @now = max(@now, time)
   slot = @slots.slot_of(connection)
   position = if @is_settled {
@@ -71,6 +102,16 @@ pub inline fn LearningBalancer.route(
 
 // Returns the position of a packet's machine, and remembers the connection if it has to.
 fn LearningBalancer.learn(edit self, connection: [u8], slot: Int, is_first: Bool) -> Int? {
+  proved require slot == slot_in(@slots, connection)
+
+  claim @is_at(0, old self) and identical(@slots, old @slots)
+  claim result
+    == if is_first {
+      @slots.owner_position(slot)
+    } else {
+      (old self).whereabouts(connection)?.position
+    }
+
   @sweep()
 
   owner = @slots.owner_position(slot)
@@ -83,7 +124,7 @@ fn LearningBalancer.learn(edit self, connection: [u8], slot: Int, is_first: Bool
 
   hold = @holds.get(slot, @horizon())
   position = if is_first { owner } else { hold?.position else owner }
-  match entry_for(position, @now, owner, hold) {
+  match memory.entry_for(position, @now, owner, hold) {
     some(entry) => @memory.put(connection, entry)
     none => @memory.remove(connection)
   }
@@ -91,32 +132,35 @@ fn LearningBalancer.learn(edit self, connection: [u8], slot: Int, is_first: Bool
   position
 }
 
-// Returns the entry for a connection that's on the machine at `home`, or none if it needs none.
-inline fn entry_for(home: Int?, last_seen: u64, owner: Int?, hold: Hold?) -> Entry? {
-  position = try home
-  if position != owner {
-    return Entry { position, last_seen, needed_at: memory.always }
-  }
-
-  // It's where the table says, so its entry only has to outlast the hold that says otherwise.
-  Entry { position, last_seen, needed_at: (try hold).since }
-}
-
 // Ends a connection. It's harmless to call this for one that isn't open.
 pub fn LearningBalancer.close(edit self, connection: [u8]) {
+  claim @is_at(0, old self) and identical(@slots, old @slots)
+  claim never panics
+  claim terminates
+
   if not @is_settled and @watched.has(@slots.slot_of(connection)) { @memory.remove(connection) }
 }
 
 // Gives the time, when there's no packet or change to carry it.
 pub fn LearningBalancer.advance(edit self, time: u64) {
+  claim @is_at(time, old self) and identical(@slots, old @slots)
+  claim never panics
+  claim terminates
+
   @now = max(@now, time)
 
   // No packet is waiting, so this goes on for as long as it finds something to free.
-  while @sweep() {}
+  spec start = self
+  while @sweep() {
+    decreases @memory.entries.size
+    invariant @acts_like(start)
+  }
 }
 
 // Frees a little of what has lapsed, and returns whether that included an entry.
 inline fn LearningBalancer.sweep(edit self) -> ignorable Bool {
+  claim @acts_like(old self) and @memory.entries.size == old @memory.entries.size - Int(result)
+
   @holds.sweep(@horizon())
   has_freed = @memory.sweep(@horizon())
   @is_settled = @holds.is_empty() and @memory.is_freed()
@@ -129,17 +173,27 @@ pub fn LearningBalancer.update(edit self, machines: [Machine], time: u64) -> Tab
     fails DuplicateName {
   require machines.size <= roster.max_machines
 
+  claim succeeds == machines.all_distinct(machine => machine.name)
+  claim if fails { identical(self, old self) }
+  claim if succeeds {
+    @is_at(time, old self) and @slots == (old @slots).with_machines(machines)
+  }
+
+  claim if succeeds { is_permutation(@slots.machines, machines) }
+  claim if succeeds {
+    result.previous == old @slots and result.moved_slots == (old @slots).moved_slots(@slots)
+  }
+
+  claim never panics
+  claim terminates
+
   next = @slots.with_machines(machines)
   @now = max(@now, time)
   new_positions = roster.positions_in(@slots.machines, next.machines)
   holds = @holds.after_change(@slots, next, new_positions, @now, @horizon())
+  @memory.carry_over(next, new_positions, holds, @horizon())
 
-  horizon = @horizon()
-  @memory.revise((connection, entry) => {
-    carried_over(connection, entry, next, new_positions, holds, horizon)
-  })
-
-  @watched = holds.held_slots(next.size, horizon)
+  @watched = holds.held_slots(next.size)
   for connection, _ in @memory.entries { @watched.add(next.slot_of(connection)) }
 
   moved_slots = @slots.moved_slots(next)
@@ -149,26 +203,12 @@ pub fn LearningBalancer.update(edit self, machines: [Machine], time: u64) -> Tab
   TableChange { previous: replace(edit @slots, next), moved_slots }
 }
 
-// Returns what an entry becomes in a change, given the new table and its holds.
-inline fn carried_over(
-  connection: [u8],
-  entry: Entry,
-  next: SlotTable,
-  new_positions: [Int?],
-  holds: Holds,
-  horizon: u64,
-) -> Entry? {
-  if entry.has_lapsed(horizon) { return none }
-
-  slot = next.slot_of(connection)
-  owner = next.owner_position(slot)
-  home = new_positions[entry.position] else owner
-  entry_for(home, entry.last_seen, owner, holds.get(slot, horizon))
-}
-
 // Whether the named machine has no slot and no open connection, even a silent one. If so, nothing
 // goes to it until a change gives it a slot.
 pub fn LearningBalancer.is_safe_to_unplug(self, name: Str) -> Bool {
+  claim never panics
+  claim terminates
+
   position = roster.position(@slots.machines, name) else return true
   @slots.slot_count(name) == 0
     and not @holds.has_any_for(position, @horizon())
@@ -176,7 +216,19 @@ pub fn LearningBalancer.is_safe_to_unplug(self, name: Str) -> Bool {
 }
 
 // Returns how many connections it remembers, as of the latest time. This looks at each of them.
-pub fn LearningBalancer.remembered_count(self) -> Int { @memory.count(@horizon()) }
+pub fn LearningBalancer.remembered_count(self) -> Int {
+  claim never panics
+  claim terminates
+
+  @memory.count(@horizon())
+}
 
 // The earliest time that's recent. No time is earlier than 0.
 inline fn LearningBalancer.horizon(self) -> u64 { @now.saturating_sub(@idle_limit) }
+
+// The claims above are written in these terms.
+
+// Whether it has the limit that it had before, and a clock that has been given this time since.
+pub spec fn LearningBalancer.is_at(self, time: u64, before: LearningBalancer) -> Bool {
+  @now == max(before.now, time) and @idle_limit == before.idle_limit
+}

@@ -4,6 +4,8 @@
 // freed later, by a sweep that looks at one entry at a time, so that no packet pays for them all.
 //
 // A `horizon` is the earliest time that still counts as recent.
+import ./holds { Hold, Holds }
+import ./lookup { SlotTable }
 
 // A connection is on the machine at this position in the table's list, and sent its latest packet
 // at `last_seen`. The entry lapses once that or `needed_at` isn't recent.
@@ -13,6 +15,15 @@ pub data Entry { position: Int, last_seen: u64, needed_at: u64 }
 pub const always = u64.max_value()
 
 pub inline fn Entry.has_lapsed(self, horizon: u64) -> Bool { min(@last_seen, @needed_at) < horizon }
+
+// Returns the entry for a connection that's on the machine at `home`, or none if it needs none.
+pub inline fn entry_for(home: Int?, last_seen: u64, owner: Int?, hold: Hold?) -> Entry? {
+  position = try home
+  if position != owner { return Entry { position, last_seen, needed_at: always } }
+
+  // It's where the table says, so its entry only has to outlast the hold that says otherwise.
+  Entry { position, last_seen, needed_at: (try hold).since }
+}
 
 pub type Memory {
   pub readonly entries: Map<List<u8>, Entry> = Map(),
@@ -24,11 +35,24 @@ pub type Memory {
   // freeing an entry doesn't allocate.
   scratch: List<u8> = [],
 }
+  claim @entries.size <= @peak
 
-pub fn Memory.empty() -> Memory { Memory {} }
+pub fn Memory.empty() -> Memory {
+  claim result.entries.is_empty()
+
+  Memory {}
+}
 
 // If a connection is remembered, notes that it was seen now, and returns its machine's position.
 pub inline fn Memory.renew(edit self, connection: [u8], now: u64, horizon: u64) -> Int? {
+  claim result == (old self).get(connection, horizon)?.position
+  claim match (old self).get(connection, horizon) {
+    some(entry) => @entries.get(connection) == Entry { ..entry, last_seen: now }
+    none => @entries.get(connection) == (old @entries).get(connection)
+  }
+
+  claim @differs_only_at(connection, old self)
+
   edit entry = @entries.get(connection) else return none
   if entry.has_lapsed(horizon) { return none }
 
@@ -37,19 +61,79 @@ pub inline fn Memory.renew(edit self, connection: [u8], now: u64, horizon: u64) 
 }
 
 pub fn Memory.put(edit self, connection: [u8], entry: Entry) {
+  claim @entries.get(connection) == entry and @differs_only_at(connection, old self)
+
   @entries[connection] = entry
   @peak = max(@peak, @entries.size)
   @scratch.clear()
   @scratch.reserve(connection.size)
 }
 
-pub fn Memory.remove(edit self, connection: [u8]) { @entries.swap_remove(connection) }
+pub fn Memory.remove(edit self, connection: [u8]) {
+  claim not @entries.has(connection) and @differs_only_at(connection, old self)
 
-// Replaces each entry, or removes it if `revised` gives none. Building a second Map would double
-// the memory that's needed.
-pub inline fn Memory.revise(edit self, revised: pure fn([u8], Entry) -> Entry?) {
-  @entries.retain((connection, entry) => revised(connection, entry) is not none)
-  for connection, edit entry in @entries { entry = revised(connection, entry) else never }
+  @entries.swap_remove(connection)
+}
+
+// Brings the entries into line with a new table and its holds. `new_positions` says where each of
+// the old machines is in the new list. Building a second Map would double the memory that's needed.
+pub fn Memory.carry_over(
+  edit self,
+  next: SlotTable,
+  new_positions: [Int?],
+  holds: Holds,
+  horizon: u64,
+) {
+  proved require every _, entry in @entries { 0 <= entry.position < new_positions.size }
+
+  claim every connection: List<u8> {
+    @entries.get(connection) == match (old @entries).get(connection) {
+      some(entry) => carried_over(connection, entry, next, new_positions, holds, horizon)
+      none => none
+    }
+  }
+
+  spec start = @entries
+  for index in reverse 0..@entries.size {
+    // Freeing an entry only moves one that's done, so those that are left are as they were.
+    invariant index <= @entries.size <= start.size and @entries.size <= @peak
+    invariant @entries.entry_list()[..index] == start.entry_list()[..index]
+    invariant every connection: List<u8> {
+      @entries.get(connection) == match start.position(connection) {
+        some(at) => if at < index {
+          start.value_at(at)
+        } else {
+          carried_over(connection, start.value_at(at), next, new_positions, holds, horizon)
+        }
+        none => none
+      }
+    }
+
+    key = @entries.key_at(index)
+    match carried_over(key, @entries.value_at(index), next, new_positions, holds, horizon) {
+      some(kept) => @entries.value_at(index) = kept
+      none => @free(index)
+    }
+  }
+}
+
+// Returns what an entry becomes in a change.
+pub inline fn carried_over(
+  connection: [u8],
+  entry: Entry,
+  next: SlotTable,
+  new_positions: [Int?],
+  holds: Holds,
+  horizon: u64,
+) -> Entry? {
+  proved require 0 <= entry.position < new_positions.size
+
+  if entry.has_lapsed(horizon) { return none }
+
+  slot = next.slot_of(connection)
+  owner = next.owner_position(slot)
+  home = new_positions[entry.position] else owner
+  entry_for(home, entry.last_seen, owner, holds.get(slot, horizon))
 }
 
 pub fn Memory.count(self, horizon: u64) -> Int {
@@ -58,14 +142,29 @@ pub fn Memory.count(self, horizon: u64) -> Int {
 
 // Whether any connection is remembered on this machine.
 pub fn Memory.has_any_on(self, position: Int, horizon: u64) -> Bool {
+  claim if not result {
+    every connection: List<u8> { @get(connection, horizon)?.position != position }
+  }
+
   @entries.any((_, entry) => entry.position == position and not entry.has_lapsed(horizon))
 }
 
 // Whether it has no entries, even lapsed ones, and has given back their room.
-pub inline fn Memory.is_freed(self) -> Bool { @peak == 0 }
+pub inline fn Memory.is_freed(self) -> Bool {
+  claim if result { @entries.is_empty() }
+
+  @peak == 0
+}
 
 // Looks at the next entry, and frees it if it has lapsed. Returns whether it did.
 pub inline fn Memory.sweep(edit self, horizon: u64) -> ignorable Bool {
+  claim @entries.size == old @entries.size - Int(result)
+  claim every connection: List<u8> {
+    @get(connection, horizon) == (old self).get(connection, horizon)
+  }
+
+  claim every connection, entry in @entries { (old @entries).get(connection) == entry }
+
   if @entries.is_empty() {
     if not @is_freed() { self = Memory.empty() }
     return false
@@ -84,6 +183,13 @@ pub inline fn Memory.sweep(edit self, horizon: u64) -> ignorable Bool {
 }
 
 fn Memory.free(edit self, index: Int) {
+  proved require 0 <= index < @entries.size
+
+  spec connection = (old @entries).key_at(index)
+  claim not @entries.has(connection) and @differs_only_at(connection, old self)
+  claim @entries.size == old @entries.size - 1
+  claim @entries.entry_list()[..index] == (old @entries).entry_list()[..index]
+
   @scratch.clear()
   @scratch.extend(@entries.key_at(index))
   @entries.swap_remove(@scratch)
@@ -92,4 +198,17 @@ fn Memory.free(edit self, index: Int) {
 fn Memory.shrink(edit self) {
   @entries.shrink_to_fit()
   @peak = @entries.size
+}
+
+// The claims above are written in these terms.
+
+pub spec fn Memory.get(self, connection: [u8], horizon: u64) -> Entry? {
+  entry = try @entries.get(connection)
+  if entry.has_lapsed(horizon) { none } else { entry }
+}
+
+pub spec fn Memory.differs_only_at(self, connection: [u8], before: Memory) -> Bool {
+  every other: List<u8> {
+    other == connection or @entries.get(other) == before.entries.get(other)
+  }
 }

@@ -7,6 +7,7 @@ must be proved
 import xxh
 
 import ./balancer { Balancer, Change }
+import ./learning { LearningBalancer }
 import ./lookup { SlotTable, total_weight }
 import ./roster { Machine }
 import ./shares { is_fair }
