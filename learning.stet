@@ -86,10 +86,23 @@ pub inline fn LearningBalancer.route(
   claim if result is some(machine) { @slots.machines.has(machine.value) }
   claim if result is none { @slots.machines.all(machine => machine.weight == 0) }
   claim if is_first { result?.value == @slots.choose(connection) }
+  claim if result is some(machine) { @keeps(Visit { connection, home: machine.name, time: @now }) }
+  claim every visit: Visit {
+    if (old self).keeps(visit) and @is_recent(visit.time) {
+      if visit.connection == connection {
+        is_first or result?.name == visit.home
+      } else {
+        @keeps(visit)
+      }
+    }
+  }
+
   claim never panics
   claim terminates
 
+  spec before = self
   @now = max(@now, time)
+  proof time_moves_nothing(before, self)
   slot = @slots.slot_of(connection)
   position = if @is_settled {
     @slots.owner_position(slot)
@@ -111,6 +124,11 @@ fn LearningBalancer.learn(edit self, connection: [u8], slot: Int, is_first: Bool
     } else {
       (old self).whereabouts(connection)?.position
     }
+
+  claim if result is some(position) { @whereabouts(connection) == Hold { position, since: @now } }
+  claim every other: List<u8> {
+    other == connection or @whereabouts(other) == (old self).whereabouts(other)
+  }
 
   @sweep()
 
@@ -135,6 +153,10 @@ fn LearningBalancer.learn(edit self, connection: [u8], slot: Int, is_first: Bool
 // Ends a connection. It's harmless to call this for one that isn't open.
 pub fn LearningBalancer.close(edit self, connection: [u8]) {
   claim @is_at(0, old self) and identical(@slots, old @slots)
+  claim every visit: Visit {
+    if (old self).keeps(visit) and visit.connection != connection { @keeps(visit) }
+  }
+
   claim never panics
   claim terminates
 
@@ -144,10 +166,16 @@ pub fn LearningBalancer.close(edit self, connection: [u8]) {
 // Gives the time, when there's no packet or change to carry it.
 pub fn LearningBalancer.advance(edit self, time: u64) {
   claim @is_at(time, old self) and identical(@slots, old @slots)
+  claim every visit: Visit {
+    if (old self).keeps(visit) and @is_recent(visit.time) { @keeps(visit) }
+  }
+
   claim never panics
   claim terminates
 
+  spec before = self
   @now = max(@now, time)
+  proof time_moves_nothing(before, self)
 
   // No packet is waiting, so this goes on for as long as it finds something to free.
   spec start = self
@@ -184,11 +212,20 @@ pub fn LearningBalancer.update(edit self, machines: [Machine], time: u64) -> Tab
     result.previous == old @slots and result.moved_slots == (old @slots).moved_slots(@slots)
   }
 
+  claim if succeeds {
+    every visit: Visit {
+      if (old self).keeps(visit) and @is_recent(visit.time) { @carries_over(visit) }
+    }
+  }
+
   claim never panics
   claim terminates
 
   next = @slots.with_machines(machines)
+  spec start = self
   @now = max(@now, time)
+  proof time_moves_nothing(start, self)
+  spec before = self
   new_positions = roster.positions_in(@slots.machines, next.machines)
   holds = @holds.after_change(@slots, next, new_positions, @now, @horizon())
   @memory.carry_over(next, new_positions, holds, @horizon())
@@ -200,7 +237,9 @@ pub fn LearningBalancer.update(edit self, machines: [Machine], time: u64) -> Tab
   @is_settled = holds.is_empty() and @memory.is_freed()
   @answers = answers_for(next)
   @holds = holds
-  TableChange { previous: replace(edit @slots, next), moved_slots }
+  previous = replace(edit @slots, next)
+  proof change_keeps_visits(before, self, new_positions)
+  TableChange { previous, moved_slots }
 }
 
 // Whether the named machine has no slot and no open connection, even a silent one. If so, nothing
@@ -231,4 +270,24 @@ inline fn LearningBalancer.horizon(self) -> u64 { @now.saturating_sub(@idle_limi
 // Whether it has the limit that it had before, and a clock that has been given this time since.
 pub spec fn LearningBalancer.is_at(self, time: u64, before: LearningBalancer) -> Bool {
   @now == max(before.now, time) and @idle_limit == before.idle_limit
+}
+
+pub spec fn LearningBalancer.is_recent(self, time: u64) -> Bool { 0 <= @now - time <= @idle_limit }
+
+// A connection is on this machine, and sent a packet at this time.
+pub data Visit { connection: List<u8>, home: Text, time: u64 }
+
+// Whether the visit is recent, and the balancer will honor it for as long as it is.
+pub spec fn LearningBalancer.keeps(self, visit: Visit) -> Bool {
+  @is_recent(visit.time)
+    and @whereabouts(visit.connection) is some(found)
+    and visit.time <= found.since
+    and @slots.machine_at(found.position)?.name == visit.home
+}
+
+// Whether a connection is on the machine that it had, or on the table's choice if it can't be.
+pub spec fn LearningBalancer.carries_over(self, visit: Visit) -> Bool {
+  if @slots.machines.any(machine => machine.name == visit.home) { return @keeps(visit) }
+  heir = @slots.machine_at(@slots.chosen_position(visit.connection)) else return true
+  @keeps(Visit { ..visit, home: heir.name })
 }

@@ -7,7 +7,7 @@ must be proved
 import xxh
 
 import ./balancer { Balancer, Change }
-import ./learning { LearningBalancer }
+import ./learning { LearningBalancer, Visit }
 import ./lookup { SlotTable, total_weight }
 import ./roster { Machine }
 import ./shares { is_fair }
@@ -121,4 +121,60 @@ pub fn unplug_drained(
 
   proof drained_means_unused(balancer, drained)
   balancer.update(rest, open)
+}
+
+// What can happen to a LearningBalancer. A packet has a connection and a time, and may be a first.
+pub type Traffic =
+  | packet(List<u8>, u64, Bool)
+  | close(List<u8>)
+  | advance(u64)
+  | update(List<Machine>, u64)
+
+inline fn apply(edit balancer: LearningBalancer, event: Traffic) {
+  match event {
+    :packet(connection, time, is_first) => _ = balancer.route(connection, time, is_first)
+    :close(connection) => balancer.close(connection)
+    :advance(time) => balancer.advance(time)
+    :update(machines, time) => _ = balancer.update(machines, time) catch _ {}
+  }
+}
+
+// Whether an event leaves a silent connection open, and its machine listed.
+spec fn leaves_alone(event: Traffic, connection: [u8], home: Str) -> Bool {
+  match event {
+    :packet(other, _, _) | :close(other) => other != connection
+    :advance(_) => true
+    :update(machines, _) => machines.any(machine => machine.name == home)
+  }
+}
+
+// Two packets in a row of an open connection go to the same machine, whatever happens between them,
+// so long as it stays listed. This returns the names of the machines that they went to.
+pub fn follows_its_last_packet(
+  edit balancer: LearningBalancer,
+  connection: [u8],
+  is_first: Bool,
+  time: u64,
+  between: [Traffic],
+  next_time: u64,
+) -> (Text, Text?)? {
+  claim if result is some((home, next_home))
+      and balancer.now - max(old balancer.now, time) <= balancer.idle_limit
+      and (every event in between { leaves_alone(event, connection, home) }) {
+    next_home == home
+  }
+
+  home = copy (try balancer.route(connection, time, is_first)).name
+  spec visit = Visit { connection, home, time: balancer.now }
+  for done, event in between {
+    invariant visit.time <= balancer.now
+    invariant if balancer.is_recent(visit.time)
+        and (every earlier in between[..done] { leaves_alone(earlier, connection, home) }) {
+      balancer.keeps(visit)
+    }
+
+    apply(edit balancer, event)
+  }
+
+  (home, balancer.route(connection, next_time, is_first: false).map(machine => copy machine.name))
 }

@@ -36,3 +36,18 @@ test "a drained machine can be unplugged once its last connection has closed" {
   change = unplug_drained(edit balancer, pi, [rock], open.map(client => client[..]))
   expect change.stranded.is_empty() and change.moved_slots.is_empty()
 }
+
+test "a connection follows its last packet through changes, until it has been silent for too long" {
+  between: List<Traffic> = [
+    :update(cluster([("pi", 0), ("rock", 1)]), 10),
+    :packet([2], 20, true),
+    :close([2]),
+    :update(cluster([("pi", 0), ("pi", 1)]), 500),
+    :advance(100),
+  ]
+
+  (next_time, next_home) = each((100, "pi"), (111, "rock"))
+  var balancer = LearningBalancer.new(cluster([("pi", 1)]), 100, 5)
+  homes = follows_its_last_packet(edit balancer, [1], true, 0, between, u64(next_time))
+  expect homes is some((first, second)) and first == "pi" and second == next_home
+}

@@ -26,3 +26,6 @@ pub type InvalidSize = lookup.InvalidSize
 
 pub const default_size = lookup.default_size
 pub const max_machines = roster.max_machines
+
+// This is only for the claims about a LearningBalancer.
+pub type Visit = learning.Visit

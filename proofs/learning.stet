@@ -35,3 +35,48 @@ spec fn LearningBalancer.acts_like(self, other: LearningBalancer) -> Bool {
       @memory.get(connection, @horizon()) == other.memory.get(connection, @horizon())
     }
 }
+
+// An entry or a hold only lapses once no open connection depends on it.
+proof fn time_moves_nothing(before: LearningBalancer, later: LearningBalancer) {
+  require before.now <= later.now and before.idle_limit == later.idle_limit
+  require identical(before.slots, later.slots) and identical(before.holds, later.holds)
+  require identical(before.memory, later.memory)
+
+  claim every visit: Visit {
+    if before.keeps(visit) and later.is_recent(visit.time) { later.keeps(visit) }
+  }
+}
+
+// Whether `after` has the holds and entries that an update makes from those of `before`.
+spec fn is_successor(before: LearningBalancer, after: LearningBalancer, positions: [Int?]) -> Bool {
+  horizon = before.horizon()
+  after.is_at(0, before)
+    and after.slots.size == before.slots.size
+    and positions.size == before.slots.machines.size
+    and (every i, machine in before.slots.machines {
+      roster.is_position(positions[i], after.slots.machines, machine.name)
+    })
+    and (every slot in 0..after.slots.size {
+      after.holds.stored(slot) == holds.carried_over(
+        before.holds.standing(slot, before.slots, before.now, horizon),
+        slot,
+        after.slots,
+        positions,
+      )
+    })
+    and every connection: List<u8> {
+      after.memory.entries.get(connection) == match before.memory.entries.get(connection) {
+        some(entry) =>
+          memory.carried_over(connection, entry, after.slots, positions, after.holds, horizon)
+        none => none
+      }
+    }
+}
+
+proof fn change_keeps_visits(before: LearningBalancer, after: LearningBalancer, positions: [Int?]) {
+  require is_successor(before, after, positions)
+
+  claim every visit: Visit {
+    if before.keeps(visit) { after.carries_over(visit) }
+  }
+}
