@@ -16,6 +16,9 @@ pub data Hold { position: Int, since: u64 }
 
 // Slots share a few distinct holds, so a slot usually takes one byte, which is an index in those.
 pub type Holds { distinct: List<Hold?>, indexes: Owners, latest: u64 }
+  claim every index, found in @distinct {
+    found is none or @indexes.list().any(used => used == index)
+  }
   claim every index in @indexes.list() { index < @distinct.size }
   claim every found in @distinct {
     if found is some(hold) { hold.since <= @latest }
@@ -54,6 +57,7 @@ pub fn Holds.after_change(
   for slot in 0..next.size {
     invariant indexes.size == slot and 1 <= numbered.size <= slot + 1
     invariant numbered.keys()[0] is none
+    invariant every index in 1..numbered.size { indexes.any(used => used == index) }
     invariant every earlier, index in indexes {
       index < numbered.size
         and numbered.keys()[index]
@@ -126,9 +130,7 @@ pub fn Holds.held_slots(self, size: Size) -> BitSet {
 
 // Whether any slot is still held for this machine.
 pub fn Holds.has_any_for(self, position: Int, horizon: u64) -> Bool {
-  claim if not result {
-    every slot: Int { @get(slot, horizon)?.position != position }
-  }
+  claim result == any slot: Int { @get(slot, horizon)?.position == position }
 
   @distinct.any(
     found => found is some(hold) and hold.position == position and hold.since >= horizon

@@ -97,6 +97,10 @@ pub inline fn LearningBalancer.route(
     }
   }
 
+  claim every name: Text {
+    if (old self).is_unused(name) { @is_unused(name) and result?.name != name }
+  }
+
   claim never panics
   claim terminates
 
@@ -130,6 +134,10 @@ fn LearningBalancer.learn(edit self, connection: [u8], slot: Int, is_first: Bool
     other == connection or @whereabouts(other) == (old self).whereabouts(other)
   }
 
+  claim every name: Text {
+    if (old self).is_unused(name) { @is_unused(name) }
+  }
+
   @sweep()
 
   owner = @slots.owner_position(slot)
@@ -157,6 +165,10 @@ pub fn LearningBalancer.close(edit self, connection: [u8]) {
     if (old self).keeps(visit) and visit.connection != connection { @keeps(visit) }
   }
 
+  claim every name: Text {
+    if (old self).is_unused(name) { @is_unused(name) }
+  }
+
   claim never panics
   claim terminates
 
@@ -168,6 +180,10 @@ pub fn LearningBalancer.advance(edit self, time: u64) {
   claim @is_at(time, old self) and identical(@slots, old @slots)
   claim every visit: Visit {
     if (old self).keeps(visit) and @is_recent(visit.time) { @keeps(visit) }
+  }
+
+  claim every name: Text {
+    if (old self).is_unused(name) { @is_unused(name) }
   }
 
   claim never panics
@@ -218,6 +234,10 @@ pub fn LearningBalancer.update(edit self, machines: [Machine], time: u64) -> Tab
     }
   }
 
+  claim every name: Text {
+    if (old self).is_unused(name) and not @slots.gives_a_slot_to(name) { @is_unused(name) }
+  }
+
   claim never panics
   claim terminates
 
@@ -239,12 +259,21 @@ pub fn LearningBalancer.update(edit self, machines: [Machine], time: u64) -> Tab
   @holds = holds
   previous = replace(edit @slots, next)
   proof change_keeps_visits(before, self, new_positions)
+  proof change_uses_no_others(before, self, new_positions)
   TableChange { previous, moved_slots }
 }
 
 // Whether the named machine has no slot and no open connection, even a silent one. If so, nothing
 // goes to it until a change gives it a slot.
 pub fn LearningBalancer.is_safe_to_unplug(self, name: Str) -> Bool {
+  claim result == @is_unused(name)
+  claim if @slots.machines.all(machine => machine.name != name) { result }
+  claim if result {
+    every visit: Visit {
+      if @keeps(visit) { visit.home != name }
+    }
+  }
+
   claim never panics
   claim terminates
 
@@ -290,4 +319,15 @@ pub spec fn LearningBalancer.carries_over(self, visit: Visit) -> Bool {
   if @slots.machines.any(machine => machine.name == visit.home) { return @keeps(visit) }
   heir = @slots.machine_at(@slots.chosen_position(visit.connection)) else return true
   @keeps(Visit { ..visit, home: heir.name })
+}
+
+// Whether no slot, hold or entry could send a packet to the named machine.
+pub spec fn LearningBalancer.is_unused(self, name: Str) -> Bool {
+  not @slots.gives_a_slot_to(name)
+    and (every slot: Int {
+      @slots.machine_at(@holds.get(slot, @horizon())?.position)?.name != name
+    })
+    and every connection: List<u8> {
+      @slots.machine_at(@memory.get(connection, @horizon())?.position)?.name != name
+    }
 }

@@ -127,6 +127,8 @@ internal inline fn SlotTable.owner_position(self, slot: Int) -> Int? { @owners.g
 
 // Returns how many slots the named machine has.
 pub fn SlotTable.slot_count(self, name: Str) -> Int {
+  claim (result > 0) == @gives_a_slot_to(name)
+
   position = roster.position(@machines, name) else return 0
   @quotas[position]
 }
@@ -169,6 +171,10 @@ pub spec fn can_build(machines: [Machine], size: Int) -> Bool {
 
 pub spec fn SlotTable.changes_hands(self, slot: Int, next: SlotTable) -> Bool {
   0 <= slot < min(@size, next.size) and @owner(slot)?.name != next.owner(slot)?.name
+}
+
+pub spec fn SlotTable.gives_a_slot_to(self, name: Str) -> Bool {
+  any slot in 0..@size { @machine_at(@owner_position(slot))?.name == name }
 }
 
 internal spec fn SlotTable.chosen_position(self, connection: [u8]) -> Int? {

@@ -142,9 +142,7 @@ pub fn Memory.count(self, horizon: u64) -> Int {
 
 // Whether any connection is remembered on this machine.
 pub fn Memory.has_any_on(self, position: Int, horizon: u64) -> Bool {
-  claim if not result {
-    every connection: List<u8> { @get(connection, horizon)?.position != position }
-  }
+  claim result == any connection: List<u8> { @get(connection, horizon)?.position == position }
 
   @entries.any((_, entry) => entry.position == position and not entry.has_lapsed(horizon))
 }

@@ -178,3 +178,18 @@ pub fn follows_its_last_packet(
 
   (home, balancer.route(connection, next_time, is_first: false).map(machine => copy machine.name))
 }
+
+// Unplugging a machine that's called safe moves no open connection.
+pub fn unplug_safe(edit balancer: LearningBalancer, name: Str, rest: [Machine], time: u64) {
+  proved require balancer.is_safe_to_unplug(name)
+  proved require every machine in balancer.slots.machines {
+    machine.name == name or rest.any(kept => kept.name == machine.name)
+  }
+
+  claim succeeds == rest.all_distinct(machine => machine.name)
+  claim every visit: Visit {
+    if (old balancer).keeps(visit) and balancer.is_recent(visit.time) { balancer.keeps(visit) }
+  }
+
+  _ = balancer.update(rest, time)
+}

@@ -51,3 +51,13 @@ test "a connection follows its last packet through changes, until it has been si
   homes = follows_its_last_packet(edit balancer, [1], true, 0, between, u64(next_time))
   expect homes is some((first, second)) and first == "pi" and second == next_home
 }
+
+test "unplugging a machine that's called safe leaves a silent connection where it is" {
+  var balancer = LearningBalancer.new(cluster([("pi", 1)]), 100, 5)
+  _ = balancer.update(cluster([("pi", 0), ("rock", 1)]), 0)
+  expect balancer.route([1], 50, is_first: true)?.name == "rock"
+  balancer.advance(101)
+  expect balancer.is_safe_to_unplug("pi")
+  unplug_safe(edit balancer, "pi", cluster([("rock", 0), ("zero", 1)]), 101)
+  expect balancer.route([1], 150, is_first: false)?.name == "rock"
+}

@@ -45,6 +45,10 @@ proof fn time_moves_nothing(before: LearningBalancer, later: LearningBalancer) {
   claim every visit: Visit {
     if before.keeps(visit) and later.is_recent(visit.time) { later.keeps(visit) }
   }
+
+  claim every name: Text {
+    if before.is_unused(name) { later.is_unused(name) }
+  }
 }
 
 // Whether `after` has the holds and entries that an update makes from those of `before`.
@@ -78,5 +82,17 @@ proof fn change_keeps_visits(before: LearningBalancer, after: LearningBalancer, 
 
   claim every visit: Visit {
     if before.keeps(visit) { after.carries_over(visit) }
+  }
+}
+
+proof fn change_uses_no_others(
+  before: LearningBalancer,
+  after: LearningBalancer,
+  positions: [Int?],
+) {
+  require is_successor(before, after, positions)
+
+  claim every name: Text {
+    if before.is_unused(name) and not after.slots.gives_a_slot_to(name) { after.is_unused(name) }
   }
 }
