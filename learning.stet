@@ -201,9 +201,10 @@ pub fn LearningBalancer.advance(edit self, time: u64) {
   }
 }
 
-// Frees a little of what has lapsed, and returns whether that included an entry.
+// Frees a little of what has lapsed, and returns whether it's worth going on.
 inline fn LearningBalancer.sweep(edit self) -> ignorable Bool {
-  claim @acts_like(old self) and @memory.entries.size == old @memory.entries.size - Int(result)
+  claim @acts_like(old self)
+  claim if result { @memory.entries.size < old @memory.entries.size }
 
   @holds.sweep(@horizon())
   has_freed = @memory.sweep(@horizon())

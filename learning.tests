@@ -148,12 +148,21 @@ test "entries don't pile up when nothing but packets follows a change" {
 test "a packet frees only a few of the entries that lapse together, and a time alone frees them all" {
   var balancer = only_pi()
   balancer.add_rock(10)
+  expect balancer.later(a, 10) == "pi"
   for i in 0..1000 { _ = balancer.first("client{i}", 10) }
   stored = balancer.memory.entries.size
   expect stored > 700 and balancer.remembered_count() == stored
 
-  _ = balancer.later(a, 111)
-  expect balancer.remembered_count() == 0 and balancer.memory.entries.size == stored - 2
+  expect balancer.later(a, 110) == "pi" and balancer.later(b, 111) == "rock"
+  expect balancer.remembered_count() == 1 and balancer.memory.entries.size == stored - 2
+  balancer.close(a)
   balancer.advance(111)
   expect balancer.is_settled
+}
+
+test "one packet settles it when the last change and every entry have lapsed" {
+  var balancer = only_pi()
+  balancer.add_rock(10)
+  for i in 0..1000 { _ = balancer.first("client{i}", 100) }
+  expect balancer.later(a, 111) == "rock" and balancer.is_settled
 }

@@ -14,7 +14,9 @@ pub data Entry { position: Int, last_seen: u64, needed_at: u64 }
 // The `needed_at` of an entry that's needed for as long as its connection is open.
 pub const always = u64.max_value()
 
-pub inline fn Entry.has_lapsed(self, horizon: u64) -> Bool { min(@last_seen, @needed_at) < horizon }
+inline fn Entry.time(self) -> u64 { min(@last_seen, @needed_at) }
+
+pub inline fn Entry.has_lapsed(self, horizon: u64) -> Bool { @time() < horizon }
 
 // Returns the entry for a connection that's on the machine at `home`, or none if it needs none.
 pub inline fn entry_for(home: Int?, last_seen: u64, owner: Int?, hold: Hold?) -> Entry? {
@@ -27,6 +29,8 @@ pub inline fn entry_for(home: Int?, last_seen: u64, owner: Int?, hold: Hold?) ->
 
 pub type Memory {
   pub readonly entries: Map<List<u8>, Entry> = Map(),
+  // Once this time isn't recent, every entry has lapsed.
+  latest: u64 = 0,
   // The sweep works down from the last entry, so that new ones can't keep it from finishing a pass.
   unswept: Size = 0,
   // The most entries that the Map has had since it last gave back room.
@@ -36,6 +40,7 @@ pub type Memory {
   scratch: List<u8> = [],
 }
   claim @entries.size <= @peak
+  claim every _, entry in @entries { entry.time() <= @latest }
 
 pub fn Memory.empty() -> Memory {
   claim result.entries.is_empty()
@@ -57,6 +62,7 @@ pub inline fn Memory.renew(edit self, connection: [u8], now: u64, horizon: u64) 
   if entry.has_lapsed(horizon) { return none }
 
   entry.last_seen = now
+  @latest = max(@latest, entry.time())
   entry.position
 }
 
@@ -64,6 +70,7 @@ pub fn Memory.put(edit self, connection: [u8], entry: Entry) {
   claim @entries.get(connection) == entry and @differs_only_at(connection, old self)
 
   @entries[connection] = entry
+  @latest = max(@latest, entry.time())
   @peak = max(@peak, @entries.size)
   @scratch.clear()
   @scratch.reserve(connection.size)
@@ -97,6 +104,7 @@ pub fn Memory.carry_over(
   for index in reverse 0..@entries.size {
     // Freeing an entry only moves one that's done, so those that are left are as they were.
     invariant index <= @entries.size <= start.size and @entries.size <= @peak
+    invariant every _, entry in @entries { entry.time() <= @latest }
     invariant @entries.entry_list()[..index] == start.entry_list()[..index]
     invariant every connection: List<u8> {
       @entries.get(connection) == match start.position(connection) {
@@ -111,7 +119,10 @@ pub fn Memory.carry_over(
 
     key = @entries.key_at(index)
     match carried_over(key, @entries.value_at(index), next, new_positions, holds, horizon) {
-      some(kept) => @entries.value_at(index) = kept
+      some(kept) => {
+        @entries.value_at(index) = kept
+        @latest = max(@latest, kept.time())
+      }
       none => @free(index)
     }
   }
@@ -154,16 +165,17 @@ pub inline fn Memory.is_freed(self) -> Bool {
   @peak == 0
 }
 
-// Looks at the next entry, and frees it if it has lapsed. Returns whether it did.
+// Looks at the next entry, and frees it if it has lapsed. Returns whether it freed just that one.
 pub inline fn Memory.sweep(edit self, horizon: u64) -> ignorable Bool {
-  claim @entries.size == old @entries.size - Int(result)
+  claim if result { @entries.size < old @entries.size }
   claim every connection: List<u8> {
     @get(connection, horizon) == (old self).get(connection, horizon)
   }
 
   claim every connection, entry in @entries { (old @entries).get(connection) == entry }
 
-  if @entries.is_empty() {
+  // With nothing left to keep, dropping the Map is some fifty times cheaper than emptying it.
+  if @entries.is_empty() or @latest < horizon {
     if not @is_freed() { self = Memory.empty() }
     return false
   }

@@ -23,9 +23,20 @@ test "a renewed entry lasts longer, but only while it's needed" {
 
 test "each sweep frees at most one entry, and in the end all the room" {
   var memory = crowd(50, 10)
-  for left in reverse 0..50 { expect memory.sweep(11) and memory.entries.size == left }
+  memory.put("client0", seen_at(11))
+  for left in reverse 1..50 { expect memory.sweep(11) and memory.entries.size == left }
+  memory.remove("client0")
   expect not memory.is_freed()
   expect not memory.sweep(11) and memory.is_freed()
+}
+
+test "once every entry has lapsed, one sweep frees them all" {
+  var memory = crowd(50, 10)
+  memory.put("client0", Entry { position: 3, last_seen: 20, needed_at: 10 })
+  memory.sweep(10)
+  expect memory.entries.size == 50
+  memory.sweep(11)
+  expect memory.is_freed()
 }
 
 test "a pass keeps what hasn't lapsed, and gives back the room of the rest" {
@@ -40,6 +51,7 @@ test "a pass keeps what hasn't lapsed, and gives back the room of the rest" {
 
 test "a pass goes on after entries are removed under it" {
   var memory = crowd(10, 10)
+  memory.put("client0", seen_at(11))
   memory.sweep(10)
   for i in 0..7 { memory.remove("client{i}") }
   for _ in 0..3 { expect memory.sweep(11) }
