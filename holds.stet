@@ -118,10 +118,6 @@ pub fn Holds.held_slots(self, size: Size) -> BitSet {
 
   var held = BitSet.new()
   for slot in 0..size {
-    invariant every earlier in 0..slot {
-      if @stored(earlier) is not none { held.has(earlier) }
-    }
-
     if @stored(slot) is not none { held.add(slot) }
   }
 

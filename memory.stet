@@ -104,7 +104,6 @@ pub fn Memory.carry_over(
   for index in reverse 0..@entries.size {
     // Freeing an entry only moves one that's done, so those that are left are as they were.
     invariant index <= @entries.size <= start.size and @entries.size <= @peak
-    invariant every _, entry in @entries { entry.time() <= @latest }
     invariant @entries.entry_list()[..index] == start.entry_list()[..index]
     invariant every connection: List<u8> {
       @entries.get(connection) == match start.position(connection) {

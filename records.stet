@@ -93,6 +93,8 @@ pub inline fn Records.set_mark(edit self, index: Int, size: KeySize, mark: u16) 
 
   spec before = @bytes
   @bytes.chunk(index, size + mark_size).store_le16(size, mark)
+
+  // The write stays inside this record, so the others still read the same.
   proof one_is_replaced(before, @bytes, size, @list, index, record)
   @list = proof_only(@list.with_item_at(index, record))
 }
@@ -104,6 +106,7 @@ pub inline fn Records.copy_in(edit self, index: Int, size: KeySize, others: Reco
 
   claim @key_size == old @key_size and @list == (old @list).with_item_at(index, others.list[from])
 
+  // The bytes that are copied are exactly the other list's record.
   proof record_is_there(others.bytes, size, others.list, from)
   @bytes.chunk(index, size + mark_size).copy_from(others.bytes.chunk(from, size + mark_size))
   @list = proof_only(@list.with_item_at(index, others.list[from]))
