@@ -3,6 +3,8 @@ A Stet package that shares connections among unequal machines, any of which may 
 
 The machines take turns claiming slots of a prime-sized table, each along its own hashed permutation, until each has its weighted share. That's Maglev hashing, with weights. Choosing a machine then takes one hash and one read of the table. When membership changes, usually few slots move needlessly, and the open connections in those that move are pinned in a side table until they end.
 
+There are two kinds of balancer. You give a `Balancer` a list of your open connections at each change. A `LearningBalancer` learns them from their packets, so you needn't keep one.
+
 ## Using it
 Add this folder to your project with `stet add DIR home/slottable`.
 
@@ -56,6 +58,51 @@ If you don't need pins, use a `SlotTable` by itself.
 - Pins belong to one `Balancer`. Another one, or a new one after a restart, sends a pinned connection where the table says, and its `pinned_to` doesn't count it.
 - If your program says `must not panic`, Stet won't release it with this package. `must only panic explicitly` works.
 
+## Without a list of connections
+Give a `LearningBalancer` every packet, with the time and whether it's its connection's first, as a TCP SYN is. Times and the idle limit are any u64, in a unit of your own.
+
+```stet
+import home/slottable { LearningBalancer, Machine }
+
+fn main() {
+  pi = Machine { name: "pi", weight: 1 }
+  rock = Machine { name: "rock", weight: 4 }
+  var balancer = LearningBalancer.new([pi], idle_limit: 100)
+
+  connection = "laptop:50123"
+  Console.print(balancer.route(connection, time: 0, is_first: true)?.name else "nobody")  // pi
+
+  // Rock joins and pi is drained, while the connection is silent.
+  change = balancer.update([Machine { ..pi, weight: 0 }, rock], time: 10)
+  Console.print("{change.moved_slots.size} slots moved")  // 65537 slots moved
+  Console.print(balancer.route(connection, time: 100, is_first: false)?.name else "nobody")  // pi
+
+  balancer.advance(111)
+  Console.print("{balancer.remembered_count()} remembered")  // 1 remembered
+  Console.print("{balancer.is_safe_to_unplug("pi")}")  // false
+
+  balancer.close(connection)
+  Console.print("{balancer.is_safe_to_unplug("pi")}")  // true
+}
+```
+
+A packet opens its connection, unless it gets nobody. The connection is then open until you close it, or it has been silent for longer than the idle limit. "Recently" means at most that limit ago.
+
+| On a `LearningBalancer` | What it does |
+|-|-|
+| `LearningBalancer.new(machines, idle_limit, size)` | Builds the table as `Balancer.new` does, with the same default size and refusals. |
+| `route(connection, time, is_first)` | Returns the packet's machine, or none. A first packet starts afresh on the table's choice, and a later one of an open connection goes to its machine. Any other goes to the table's choice, or to a listed machine that recently owned its slot. |
+| `update(machines, time)` | Changes membership or weights, or fails with `DuplicateName` and changes nothing, not even the clock. It returns the `moved_slots` and the `previous` table. A connection whose machine is left out now belongs to the new table's choice, or ends if that's nobody. It doesn't go back if the machine does. |
+| `close(connection)` | Ends the connection. |
+| `advance(time)` | Gives the time alone. The clock starts at 0, and in any call an earlier time counts as the latest one. |
+| `is_safe_to_unplug(name)` | Is true for a name that isn't listed, and for a machine that has no open connection and hasn't recently owned a slot. It's false for one that has a slot or an open connection. After a yes, nothing goes to the machine until a change gives it a slot. |
+| `remembered_count()` | Counts the connections that it remembers, as of the latest time. They're all open, and either the table would send them elsewhere or their slot recently changed hands. |
+| `slots`, `now`, `idle_limit` | Are the current `SlotTable`, the latest time and the limit. |
+
+- When a slot changes hands, it's held for its old machine for as long as the idle limit, and a connection that sends a packet there in that time is remembered. So a longer limit takes more memory, and a drained machine may have to wait that long to be safe.
+- The machine from `route` is a `Frozen<Machine>`, which is shared and not copied. Read its `name` and `weight` as usual, or all of it as `.value`.
+- What it has learned isn't saved or shared, any more than pins are.
+
 ## Speed
 These times are for the default size, on one core of a shared x86-64 machine.
 
@@ -68,6 +115,13 @@ With everything in the cache, bench/main.stet measures about 10 ns for a `route`
 - A pin usually takes 6 to 10 bytes more than its connection, and the next update gives back the room of those that were closed. A few pins, and all those of 64 bytes or more, go in a Map, which takes more.
 - `slot_count` and `pinned_to` only have to look up the name.
 
+bench/learning_day.stet plays the same day on a `LearningBalancer`, with an idle limit that spans five changes. It takes about 20 s, which is twice as long, and the balancer takes 10 MB. (The benchmark takes 22 MB, of which 12 MB stands in for the network, and a forwarder wouldn't keep that.) It remembers 37,000 connections on average, and 72,000 at most. An update takes 4 ms, and a packet about 100 ns.
+
+- With nothing remembered and no recent change, a packet takes as long as a `Balancer`'s `route` with no pins, and allocates nothing. After a 17th machine has joined, it takes about twice that.
+- A remembered connection takes 80 to 130 bytes. A slot takes one byte more while any is held, or four with many machines or recent changes, and five during an update.
+- A packet checks at most two remembered connections, and frees those that are no longer needed. So when many end and a few don't, packets take some 170 ns until they have caught up. A rare packet takes longer, when the Map that holds them is resized, or dropped because none is needed. With a million connections that's up to 10 ms.
+- `remembered_count` looks at every remembered connection, and so may `is_safe_to_unplug` for a machine with no slot. That takes 2 ms for a million.
+
 ## What's proved
 The table:
 - If any machine has a weight, each machine's slot count is less than one away from its exact share.
@@ -77,7 +131,7 @@ The table:
 - Only a repeated name, or a size that isn't a prime below 2^31, is refused.
 - A connection's slot is its XXH64 with a seed of 0, scaled to the table's size. That includes the hashes that are written out for 13 and 37 bytes.
 
-The side table, however the hashes of connections collide:
+A `Balancer`'s side table, however the hashes of connections collide:
 - An open connection stays with its machine, as long as each update lists the connection and the machine.
 - An update reports exactly the listed connections that lost their machine, and those then follow the table.
 - A connection is pinned only if the last update that succeeded listed it, and it hasn't been closed since. `route` differs from `choose` for pinned connections, and for no others.
@@ -85,12 +139,18 @@ The side table, however the hashes of connections collide:
 - `pin_count` and `pinned_to` are the exact numbers of pinned connections.
 - A machine whose weight is 0 gets only the connections that `pinned_to` counts. Once that's 0, unplugging it strands nothing, and moves no open connection.
 
+A `LearningBalancer`, for any times and idle limit:
+- A first packet goes to the table's choice. A later packet of an open connection goes to the same machine as the one before it, whatever came between them, as long as each update lists that machine.
+- A connection whose machine is left out belongs to the new table's choice, if there is one, and then stays there in the same way.
+- A name that isn't listed is safe to unplug, and a machine that has a slot or an open connection isn't. Unplugging one that's called safe moves no open connection, and nothing goes to it until an update gives it a slot.
+- The clock is the latest time that was given, leaving out updates that were refused.
+
 Every call:
 - It finishes, and doesn't panic, unless it's one of the mistakes under "What's checked at run time".
-- Neither `choose` nor `route` allocates.
+- Neither `choose` nor a `Balancer`'s `route` allocates.
 
 The proofs stop at these:
-- They can't tell whether you gave `update` every open connection. One that you left out may move, isn't reported as stranded and isn't counted by `pinned_to`.
+- They can't tell whether you gave a `Balancer`'s `update` every open connection. One that you left out may move, isn't reported as stranded and isn't counted by `pinned_to`.
 - They say nothing about how long a call takes, or about running out of memory.
 - They take the claims of Stet's own libraries as given. XXH64 means the specification in its `xxh` package.
 
@@ -99,8 +159,10 @@ The proofs stop at these:
 - That few slots move needlessly. At the default size it's usually under 1% of the table, but a rare pair of names can make it over 20%.
 - That the hash spreads connections evenly.
 - That few pins go in the Map.
+- That a `LearningBalancer` remembers only the connections that it may, and frees the rest. That its packets allocate nothing when it's quiet was only measured, by hand.
+- That it calls a drained machine safe in time, and that a later packet of a connection that isn't open goes to the table's choice or a recent owner of its slot.
 
-The whole balancer is also compared with a plain one that keeps its pins in a Map.
+The whole `Balancer` is also compared with a plain one that keeps its pins in a Map, and a `LearningBalancer` is judged by a referee that tracks every connection.
 
 ## What's checked at run time
 Three mistakes panic: asking `owner` for a slot that's outside the table, giving `moved_slots` a table of another size, and listing more than `max_machines` machines.

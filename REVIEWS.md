@@ -16,7 +16,8 @@ It found no wrong answer, panic or hang.
   name in `DuplicateName`. A claim and a test now catch those.
 
 ### For the owner to decide
-None of these was changed.
+None of these was changed by the review. The owner has since settled the first two: a
+`LearningBalancer` needs no list, and connections needn't survive a restart.
 
 1. **Should the package track connections itself?** Drain a machine, and leave one of its
    connections out of `open`. The connection moves, `stranded` is empty, and `pinned_to` says that

@@ -1,8 +1,8 @@
 // Where a slot's silent connections are, after the slot has changed hands.
 //
 // Most connections aren't remembered, so a change can't tell which of them are open. It does know
-// that all those of one slot are on one machine. So the slot is held for that machine until each of
-// them has either sent a packet or been silent for too long.
+// that all those of one slot are on one machine. So the slot is held for that machine for as long
+// as the idle limit. By then each of them has either sent a packet and been remembered, or ended.
 //
 // A `horizon` is the earliest time that still counts as recent.
 import bitset { BitSet }

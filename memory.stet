@@ -2,6 +2,7 @@
 //
 // An entry lapses just by the passing of time, and from then on it counts as absent. Its room is
 // freed later, by a sweep that looks at one entry at a time, so that no packet pays for them all.
+// Only when they have all lapsed are they dropped together.
 //
 // A `horizon` is the earliest time that still counts as recent.
 import ./holds { Hold, Holds }
@@ -164,7 +165,8 @@ pub inline fn Memory.is_freed(self) -> Bool {
   @peak == 0
 }
 
-// Looks at the next entry, and frees it if it has lapsed. Returns whether it freed just that one.
+// Frees the next entry if it has lapsed, or the whole Map if they all have. Returns true if it
+// freed a single entry, so that there may be more.
 pub inline fn Memory.sweep(edit self, horizon: u64) -> ignorable Bool {
   claim if result { @entries.size < old @entries.size }
   claim every connection: List<u8> {
