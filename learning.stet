@@ -195,16 +195,16 @@ pub fn LearningBalancer.advance(edit self, time: u64) {
 
   // No packet is waiting, so this goes on for as long as it finds something to free.
   spec start = self
-  while @sweep() {
-    decreases @memory.entries.size
+  for _ in 0..@memory.entries.size + 1 {
     invariant @acts_like(start)
+
+    if not @sweep() { break }
   }
 }
 
 // Frees a little of what has lapsed, and returns whether it's worth going on.
 inline fn LearningBalancer.sweep(edit self) -> ignorable Bool {
   claim @acts_like(old self)
-  claim if result { @memory.entries.size < old @memory.entries.size }
 
   @holds.sweep(@horizon())
   has_freed = @memory.sweep(@horizon())

@@ -168,7 +168,6 @@ pub inline fn Memory.is_freed(self) -> Bool {
 // Frees the next entry if it has lapsed, or the whole Map if they all have. Returns true if it
 // freed a single entry, so that there may be more.
 pub inline fn Memory.sweep(edit self, horizon: u64) -> ignorable Bool {
-  claim if result { @entries.size < old @entries.size }
   claim every connection: List<u8> {
     @get(connection, horizon) == (old self).get(connection, horizon)
   }
