@@ -23,6 +23,10 @@ None about the spec. REVIEWS.md has some choices for the owner.
 10. A refused change changes nothing, not even a `LearningBalancer`'s clock.
 11. No ordinary packet goes through all that's remembered. With nothing remembered and no recent
     change, a packet costs about what a `Balancer`'s does, and allocates nothing.
+12. Setting a `LearningBalancer`'s idle limit never changes the table, and is never refused. Setting
+    the limit that it already has is the same as giving the time alone.
+13. The old idle limit applies up to the time when I set a new one. From then on the new one applies
+    to every open connection, counting from its last packet, and says what "recently" means.
 
 ## Other rules that a user would notice
 - Names are compared byte for byte, so "Pi" and "pi" are two machines. Any text is a name.
@@ -38,3 +42,6 @@ None about the spec. REVIEWS.md has some choices for the owner.
   and the connection may be one that I've just closed. Otherwise it goes to the table's choice.
 - A machine with no slot and no open connection may be called safe before the idle limit has passed,
   if no silent connection could be on it.
+- A higher idle limit brings nothing back. A connection that has ended stays ended, a slot that's no
+  longer held for a former owner isn't held again, and a machine that was safe stays safe. That goes
+  for what a lower limit ended too, even if I raise it again at the same time.
