@@ -17,6 +17,9 @@ pub type LearningBalancer {
   pub readonly idle_limit: u64,
   // The latest time that it has been given.
   pub readonly now: u64 = 0,
+  // The horizon when the limit was last raised. What had lapsed by then may not be freed yet, and
+  // mustn't count again.
+  cutoff: u64 = 0,
   // These are `slots.machines`. A method that edits can't lend one, and a plain copy would
   // allocate.
   answers: List<Frozen<Machine>>,
@@ -202,6 +205,17 @@ pub fn LearningBalancer.advance(edit self, time: u64) {
   }
 }
 
+// Gives the time under the old limit, and then changes it, even for the connections that are open.
+// A lower limit may end some at once. A higher one doesn't bring back any that have ended.
+pub fn LearningBalancer.set_idle_limit(edit self, idle_limit: u64, time: u64) {
+  @now = max(@now, time)
+  if idle_limit > @idle_limit { @cutoff = @horizon() }
+  @idle_limit = idle_limit
+
+  // This starts to free what has lapsed.
+  @advance(time)
+}
+
 // Frees a little of what has lapsed, and returns whether it's worth going on.
 inline fn LearningBalancer.sweep(edit self) -> ignorable Bool {
   claim @acts_like(old self)
@@ -292,8 +306,8 @@ pub fn LearningBalancer.remembered_count(self) -> Int {
   @memory.count(@horizon())
 }
 
-// The earliest time that's recent. No time is earlier than 0.
-inline fn LearningBalancer.horizon(self) -> u64 { @now.saturating_sub(@idle_limit) }
+// The earliest time that's recent, and always has been. It never goes back, and none is before 0.
+inline fn LearningBalancer.horizon(self) -> u64 { max(@cutoff, @now.saturating_sub(@idle_limit)) }
 
 // The claims above are written in these terms.
 

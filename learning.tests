@@ -166,3 +166,109 @@ test "one packet settles it when the last change and every entry have lapsed" {
   for i in 0..1000 { _ = balancer.first("client{i}", 100) }
   expect balancer.later(a, 111) == "rock" and balancer.is_settled
 }
+
+test "a higher limit keeps an open connection for longer" {
+  var balancer = only_pi()
+  expect balancer.first(a, 0) == "pi"
+  balancer.add_rock(10)
+  balancer.set_idle_limit(1000, 50)
+  expect balancer.idle_limit == 1000 and balancer.later(a, 900) == "pi"
+  expect balancer.remembered_at(1900) == 1
+  expect balancer.remembered_at(1901) == 0 and balancer.later(a, 1901) == "rock"
+}
+
+test "under a lower limit, silence still counts from the last packet" {
+  var balancer = only_pi()
+  expect balancer.first(a, 0) == "pi"
+  balancer.add_rock(10)
+  expect balancer.later(a, 20) == "pi"
+  balancer.set_idle_limit(40, 60)
+  expect balancer.remembered_count() == 1
+  expect balancer.remembered_at(61) == 0 and balancer.later(a, 61) == "rock"
+}
+
+test "a lower limit can end a connection and make a drained machine safe at once" {
+  var balancer = only_pi()
+  expect balancer.first(a, 0) == "pi"
+  balancer.change_to([("pi", 0), ("rock", 4)], 10)
+  expect balancer.later(a, 20) == "pi"
+  balancer.advance(50)
+  expect not balancer.is_safe_to_unplug("pi")
+
+  balancer.set_idle_limit(29, 50)
+  expect balancer.is_safe_to_unplug("pi") and balancer.remembered_count() == 0
+  expect balancer.later(a, 50) == "rock"
+}
+
+test "a limit that's set with an earlier time leaves the clock alone" {
+  var balancer = only_pi()
+  expect balancer.first(a, 0) == "pi"
+  balancer.add_rock(10)
+  expect balancer.later(a, 80) == "pi"
+  balancer.set_idle_limit(30, 5)
+  expect balancer.now == 80
+  expect balancer.later(a, 110) == "pi" and balancer.later(a, 141) == "rock"
+}
+
+test "a limit of 0 keeps a connection until the clock moves" {
+  var balancer = only_pi()
+  expect balancer.first(a, 0) == "pi"
+  balancer.add_rock(0)
+  balancer.set_idle_limit(0, 0)
+  expect balancer.later(a, 0) == "pi" and balancer.first(b, 0) == "rock"
+  expect balancer.remembered_at(1) == 0 and balancer.later(a, 1) == "rock"
+}
+
+test "the largest limit can be set at the last moment of a connection" {
+  last = u64.max_value()
+  var balancer = only_pi()
+  expect balancer.first(a, 0) == "pi"
+  balancer.add_rock(10)
+  balancer.set_idle_limit(last, 100)
+  expect balancer.later(a, last) == "pi" and balancer.first(b, last) == "rock"
+}
+
+test "a higher limit doesn't bring back a connection that has ended but isn't freed yet" {
+  var balancer = only_pi()
+  balancer.add_rock(10)
+  expect balancer.later(a, 20) == "pi" and balancer.later(b, 100) == "pi"
+  balancer.set_idle_limit(1000, 121)
+  expect balancer.memory.entries.size == 2 and balancer.remembered_count() == 1
+  expect balancer.later(a, 121) == "rock" and balancer.later(b, 1100) == "pi"
+}
+
+test "what a lower limit ended stays ended, even if it's raised at the same time" {
+  var balancer = only_pi()
+  balancer.add_rock(10)
+  expect balancer.later(a, 20) == "pi" and balancer.later(b, 50) == "pi"
+  balancer.set_idle_limit(29, 50)
+  for limit in [u64(100), 1000] { balancer.set_idle_limit(limit, 50) }
+  expect balancer.remembered_count() == 1
+  expect balancer.later(a, 50) == "rock" and balancer.later(b, 1050) == "pi"
+}
+
+test "a machine that was called safe gets nothing under a higher limit" {
+  var balancer = LearningBalancer.new(cluster([("pi", 1), ("rock", 1)]), 100)
+  balancer.change_to([("pi", 0), ("rock", 1)], 10)
+
+  // This holds the other slots for rock, so the holds for pi aren't freed when they lapse.
+  balancer.change_to([("pi", 0), ("rock", 0), ("zero", 1)], 50)
+  balancer.advance(111)
+  expect balancer.is_safe_to_unplug("pi")
+
+  balancer.set_idle_limit(1000, 111)
+  expect balancer.is_safe_to_unplug("pi") and not balancer.is_safe_to_unplug("rock")
+  for i in 0..20 { expect balancer.later("client{i}", 111) != "pi" }
+}
+
+test "after a flood, a lower limit lets packets free all but the busy connection" {
+  var balancer = only_pi(u64.max_value())
+  balancer.change_to([("pi", 0), ("rock", 1)], 0)
+  for i in 0..1000 { _ = balancer.later("client{i}", 10) }
+  expect balancer.later(a, 50) == "pi" and balancer.remembered_count() == 1001
+
+  balancer.set_idle_limit(20, 50)
+  expect balancer.remembered_count() == 1
+  for _ in 0..1000 { expect balancer.later(a, 50) == "pi" }
+  expect balancer.memory.entries.size == 1
+}
