@@ -17,7 +17,8 @@ type Referee {
   limit: u64,
   now: u64 = 0,
   open: Map<List<u8>, Open> = Map(),
-  recent_moves: List<Move> = [],
+  // None is ever dropped, since a higher limit can make an old one recent again.
+  moves: List<Move> = [],
   // The names that have been called safe, and have had no slot since.
   called_safe: Set<Text> = Set(),
 }
@@ -31,8 +32,9 @@ fn Referee.pass_time(edit self, time: u64) {
   if time > @now { @now = time }
   (now, limit) = (@now, @limit)
   @open.retain((_, open) => now - open.last_seen <= limit)
-  @recent_moves.retain(move => now - move.time <= limit)
 }
+
+fn Referee.is_recent(self, move: Move) -> Bool { @now - move.time <= @limit }
 
 fn Referee.choice(self, connection: [u8]) -> Text? {
   @slots.choose(connection).map(machine => copy machine.name)
@@ -44,6 +46,13 @@ fn Referee.is_listed(self, name: Str) -> Bool {
 
 fn Referee.advance(edit self, time: u64) {
   @balancer.advance(time)
+  @pass_time(time)
+}
+
+fn Referee.set_limit(edit self, limit: u64, time: u64) {
+  @balancer.set_idle_limit(limit, time)
+  @pass_time(time)
+  @limit = limit
   @pass_time(time)
 }
 
@@ -63,7 +72,9 @@ fn Referee.packet(edit self, connection: [u8], time: u64, is_first: Bool) {
   } else if answer != @choice(connection) {
     slot = @slots.slot_of(connection)
     expect answer is not none
-    expect @recent_moves.any(move => move.slot == slot and move.former_owner == answer)
+    expect @moves.any(
+      move => move.slot == slot and move.former_owner == answer and @is_recent(move)
+    )
   }
 
   @open.swap_remove(connection)
@@ -81,7 +92,7 @@ fn Referee.update(edit self, machines: [Machine], time: u64) {
 
   for slot in change.moved_slots {
     former_owner = previous.owner(slot).map(machine => copy machine.name)
-    @recent_moves.push(Move { slot, former_owner, time: @now })
+    @moves.push(Move { slot, former_owner, time: @now })
   }
 
   for connection, open in copy @open {
@@ -100,22 +111,23 @@ fn Referee.refuse_update(edit self, time: u64) {
 }
 
 fn Referee.ask(edit self, names: [Text]) {
-  expect @balancer.slots == @slots and @balancer.now == @now
+  expect @balancer.slots == @slots and @balancer.now == @now and @balancer.idle_limit == @limit
 
+  recent_moves = @moves.filter(move => @is_recent(move))
   for name in names {
     is_safe = @balancer.is_safe_to_unplug(name)
     if not @is_listed(name) {
       expect is_safe
     } else if @slots.slot_count(name) > 0 or @open.any((_, open) => open.home == name) {
       expect not is_safe
-    } else if @recent_moves.all(move => move.former_owner != name) {
+    } else if @called_safe.has(name) or recent_moves.all(move => move.former_owner != name) {
       expect is_safe
     }
 
     if is_safe { @called_safe.add(name) }
   }
 
-  moved = Set.of(@recent_moves.map(move => move.slot))
+  moved = Set.of(recent_moves.map(move => move.slot))
   allowed = @open.count((connection, open) => {
     @choice(connection) != open.home or moved.has(@slots.slot_of(connection))
   })
@@ -129,10 +141,14 @@ type Weight = u32 where it < 3
 // A time is given as a step from just before the clock, so that some are earlier than it.
 type Delay = u64 where it < 6
 
+// A short limit runs out within a few steps, as few others would.
+type Limit = short(Delay) | any(u64)
+
 type Step =
   | packet(Client, Delay, Bool)
   | close(Client)
   | advance(Delay)
+  | set_limit(Limit, Delay)
   | refuse(Delay)
   | update(List<(Board, Weight)>, Delay)
 
@@ -144,6 +160,8 @@ test "it keeps the rules through any steps" (steps: List<Step>) {
       :packet(client, delay, is_first) => referee.packet([client], start + delay, is_first)
       :close(client) => referee.close([client])
       :advance(delay) => referee.advance(start + delay)
+      :set_limit(:short(limit), delay) => referee.set_limit(limit, start + delay)
+      :set_limit(:any(limit), delay) => referee.set_limit(limit, start + delay)
       :refuse(delay) => referee.refuse_update(start + delay)
       :update(members, delay) => {
         machines = clusters.of_boards(members.map(((board, weight)) => (board, u32(weight))))
@@ -162,7 +180,15 @@ fn any_cluster(edit rng: Rng, names: [Text]) -> List<Machine> {
 }
 
 // Changes come often enough to overlap, and clients are silent for about as long as the limit.
-fn expect_fair_day(seed: u64, machine_count: Size, size: Size, client_count: Size, start: u64) {
+// If there are `limits`, it keeps switching among them.
+fn expect_fair_day(
+  seed: u64,
+  machine_count: Size,
+  size: Size,
+  client_count: Size,
+  start: u64,
+  limits: [u64] = [],
+) {
   var rng = random.new(seed)
   names = List.filled_by(machine_count, i => "board{i}")
   clients = List.filled_by(client_count, i => List.filled([13, 37, i % 80][i % 3], u8(i)))
@@ -173,6 +199,8 @@ fn expect_fair_day(seed: u64, machine_count: Size, size: Size, client_count: Siz
     client = clients[rng.below(client_count)]
     if rng.below(client_count * 2) == 0 {
       referee.update(any_cluster(edit rng, names), time)
+    } else if rng.choice(limits) is some(limit) and rng.below(client_count) == 0 {
+      referee.set_limit(limit, time)
     } else {
       match rng.below(16) {
         0 => referee.close(client)
@@ -186,6 +214,10 @@ fn expect_fair_day(seed: u64, machine_count: Size, size: Size, client_count: Siz
 }
 
 test "it keeps the rules through a long day" (seed: u64) { expect_fair_day(seed, 3, 5, 6, 0) }
+
+test "it keeps them while the limit goes up and down" (seed: u64) {
+  expect_fair_day(seed, 3, 5, 6, each(0, u64.max_value() - 50), [0, 1, 3, 6, 12, u64.max_value()])
+}
 
 test "it keeps them as the clock runs out" {
   expect_fair_day(each(1, 2, 3), 3, 5, 20, u64.max_value() - 150)
