@@ -30,6 +30,7 @@ pub type LearningBalancer {
   // Whether there's no hold or entry left, even one that has lapsed.
   is_settled: Bool = true,
 }
+  claim @cutoff <= @now
   claim @answers.size == @slots.machines.size
   claim every position, answer in @answers { answer.value == @slots.machines[position] }
   claim @holds.fits(@slots)
@@ -185,6 +186,10 @@ pub fn LearningBalancer.advance(edit self, time: u64) {
     if (old self).keeps(visit) and @is_recent(visit.time) { @keeps(visit) }
   }
 
+  claim every connection: List<u8> {
+    if @last_seen(connection) is some(seen) { (old self).last_seen(connection) == seen }
+  }
+
   claim every name: Text {
     if (old self).is_unused(name) { @is_unused(name) }
   }
@@ -208,9 +213,32 @@ pub fn LearningBalancer.advance(edit self, time: u64) {
 // Gives the time under the old limit, and then changes it, even for the connections that are open.
 // A lower limit may end some at once. A higher one doesn't bring back any that have ended.
 pub fn LearningBalancer.set_idle_limit(edit self, idle_limit: u64, time: u64) {
+  // A connection has to be within both limits at this moment.
+  spec longest_silence = min(old @idle_limit, idle_limit)
+
+  claim @now == max(old @now, time) and @idle_limit == idle_limit and identical(@slots, old @slots)
+  claim every visit: Visit {
+    if (old self).keeps(visit) and @now - visit.time <= longest_silence { @keeps(visit) }
+  }
+
+  claim every connection: List<u8> {
+    if @last_seen(connection) is some(seen) {
+      (old self).last_seen(connection) == seen and @now - seen <= longest_silence
+    }
+  }
+
+  claim every name: Text {
+    if (old self).is_unused(name) { @is_unused(name) }
+  }
+
+  claim never panics
+  claim terminates
+
+  spec before = self
   @now = max(@now, time)
   if idle_limit > @idle_limit { @cutoff = @horizon() }
   @idle_limit = idle_limit
+  proof time_moves_nothing(before, self)
 
   // This starts to free what has lapsed.
   @advance(time)
@@ -313,17 +341,23 @@ inline fn LearningBalancer.horizon(self) -> u64 { max(@cutoff, @now.saturating_s
 
 // Whether it has the limit that it had before, and a clock that has been given this time since.
 pub spec fn LearningBalancer.is_at(self, time: u64, before: LearningBalancer) -> Bool {
-  @now == max(before.now, time) and @idle_limit == before.idle_limit
+  @now == max(before.now, time) and @idle_limit == before.idle_limit and @cutoff == before.cutoff
 }
 
 pub spec fn LearningBalancer.is_recent(self, time: u64) -> Bool { 0 <= @now - time <= @idle_limit }
 
+// When a connection sent its latest packet, or none if it isn't remembered.
+pub spec fn LearningBalancer.last_seen(self, connection: [u8]) -> u64? {
+  @memory.get(connection, @horizon())?.last_seen
+}
+
 // A connection is on this machine, and sent a packet at this time.
 pub data Visit { connection: List<u8>, home: Text, time: u64 }
 
-// Whether the visit is recent, and the balancer will honor it for as long as it is.
+// Whether the visit has always been recent, and the balancer will honor it for as long as it is.
 pub spec fn LearningBalancer.keeps(self, visit: Visit) -> Bool {
   @is_recent(visit.time)
+    and @cutoff <= visit.time
     and @whereabouts(visit.connection) is some(found)
     and visit.time <= found.since
     and @slots.machine_at(found.position)?.name == visit.home

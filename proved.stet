@@ -124,10 +124,12 @@ pub fn unplug_drained(
 }
 
 // What can happen to a LearningBalancer. A packet has a connection and a time, and may be a first.
+// A new limit comes before its time.
 pub type Traffic =
   | packet(List<u8>, u64, Bool)
   | close(List<u8>)
   | advance(u64)
+  | set_idle_limit(u64, u64)
   | update(List<Machine>, u64)
 
 inline fn apply(edit balancer: LearningBalancer, event: Traffic) {
@@ -135,16 +137,41 @@ inline fn apply(edit balancer: LearningBalancer, event: Traffic) {
     :packet(connection, time, is_first) => _ = balancer.route(connection, time, is_first)
     :close(connection) => balancer.close(connection)
     :advance(time) => balancer.advance(time)
+    :set_idle_limit(limit, time) => balancer.set_idle_limit(limit, time)
     :update(machines, time) => _ = balancer.update(machines, time) catch _ {}
   }
 }
 
-// Whether an event leaves a silent connection open, and its machine listed.
+// Whether an event is for some other connection, and leaves this one's machine listed.
 spec fn leaves_alone(event: Traffic, connection: [u8], home: Str) -> Bool {
   match event {
     :packet(other, _, _) | :close(other) => other != connection
-    :advance(_) => true
+    :advance(_) | :set_idle_limit(_, _) => true
     :update(machines, _) => machines.any(machine => machine.name == home)
+  }
+}
+
+// A connection's silence since its last packet, by the rules and not by the balancer's own fields.
+data Silence { since: u64, now: u64, limit: u64, was_too_long: Bool = false }
+
+spec fn Silence.until(self, time: u64) -> Silence {
+  now = max(@now, time)
+  Silence { ..self, now, was_too_long: @was_too_long or now - @since > @limit }
+}
+
+spec fn Silence.through(self, events: [Traffic]) -> Silence {
+  if events.is_empty() { return self }
+
+  before = @through(events[..events.size - 1])
+  match events[events.size - 1] {
+    :packet(_, time, _) | :advance(time) => before.until(time)
+    :close(_) => before
+    :set_idle_limit(limit, time) => Silence { ..before.until(time), limit }.until(time)
+    :update(machines, time) => if machines.all_distinct(machine => machine.name) {
+      before.until(time)
+    } else {
+      before
+    }
   }
 }
 
@@ -158,8 +185,10 @@ pub fn follows_its_last_packet(
   between: [Traffic],
   next_time: u64,
 ) -> (Text, Text?)? {
+  spec sent = max(old balancer.now, time)
+  spec silence = Silence { since: sent, now: sent, limit: old balancer.idle_limit }
   claim if result is some((home, next_home))
-      and balancer.now - max(old balancer.now, time) <= balancer.idle_limit
+      and not silence.through(between).until(next_time).was_too_long
       and (every event in between { leaves_alone(event, connection, home) }) {
     next_home == home
   }
@@ -167,8 +196,10 @@ pub fn follows_its_last_packet(
   home = copy (try balancer.route(connection, time, is_first)).name
   spec visit = Visit { connection, home, time: balancer.now }
   for done, event in between {
-    invariant visit.time <= balancer.now
-    invariant if balancer.is_recent(visit.time)
+    invariant silence.through(between[..done]).since == sent
+    invariant silence.through(between[..done]).now == balancer.now
+    invariant silence.through(between[..done]).limit == balancer.idle_limit
+    invariant if not silence.through(between[..done]).was_too_long
         and (every earlier in between[..done] { leaves_alone(earlier, connection, home) }) {
       balancer.keeps(visit)
     }

@@ -52,6 +52,18 @@ test "a connection follows its last packet through changes, until it has been si
   expect homes is some((first, second)) and first == "pi" and second == next_home
 }
 
+test "a connection follows its last packet past the old limit, if that was raised in time" {
+  (raised_at, next_home) = each((100, "pi"), (101, "rock"))
+  between: List<Traffic> = [
+    :update(cluster([("pi", 0), ("rock", 1)]), 0),
+    :set_idle_limit(1000, u64(raised_at)),
+  ]
+
+  var balancer = LearningBalancer.new(cluster([("pi", 1)]), 100, 5)
+  homes = follows_its_last_packet(edit balancer, [1], true, 0, between, 1000)
+  expect homes is some((first, second)) and first == "pi" and second == next_home
+}
+
 test "unplugging a machine that's called safe leaves a silent connection where it is" {
   var balancer = LearningBalancer.new(cluster([("pi", 1)]), 100, 5)
   _ = balancer.update(cluster([("pi", 0), ("rock", 1)]), 0)

@@ -38,12 +38,12 @@ spec fn LearningBalancer.acts_like(self, other: LearningBalancer) -> Bool {
 
 // An entry or a hold only lapses once no open connection depends on it.
 proof fn time_moves_nothing(before: LearningBalancer, later: LearningBalancer) {
-  require before.now <= later.now and before.idle_limit == later.idle_limit
+  require before.now <= later.now and before.horizon() <= later.horizon()
   require identical(before.slots, later.slots) and identical(before.holds, later.holds)
   require identical(before.memory, later.memory)
 
   claim every visit: Visit {
-    if before.keeps(visit) and later.is_recent(visit.time) { later.keeps(visit) }
+    if before.keeps(visit) and later.horizon() <= visit.time { later.keeps(visit) }
   }
 
   claim every name: Text {
