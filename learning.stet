@@ -17,7 +17,7 @@ pub type LearningBalancer {
   pub readonly idle_limit: u64,
   // The latest time that it has been given.
   pub readonly now: u64 = 0,
-  // The horizon when the limit was last raised. What had lapsed by then may not be freed yet, and
+  // The horizon when the limit last changed. What had lapsed by then may not be freed yet, and
   // mustn't count again.
   cutoff: u64 = 0,
   // These are `slots.machines`. A method that edits can't lend one, and a plain copy would
@@ -234,11 +234,13 @@ pub fn LearningBalancer.set_idle_limit(edit self, idle_limit: u64, time: u64) {
   claim never panics
   claim terminates
 
-  spec before = self
-  @now = max(@now, time)
-  if idle_limit > @idle_limit { @cutoff = @horizon() }
-  @idle_limit = idle_limit
-  proof time_moves_nothing(before, self)
+  if idle_limit != @idle_limit {
+    spec before = self
+    @now = max(@now, time)
+    @cutoff = @horizon()
+    @idle_limit = idle_limit
+    proof time_moves_nothing(before, self)
+  }
 
   // This starts to free what has lapsed.
   @advance(time)

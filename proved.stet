@@ -224,3 +224,10 @@ pub fn unplug_safe(edit balancer: LearningBalancer, name: Str, rest: [Machine], 
 
   _ = balancer.update(rest, time)
 }
+
+// Setting the limit that it already has leaves it just as giving the time alone does.
+pub fn set_same_limit(edit balancer: LearningBalancer, time: u64) {
+  claim same as LearningBalancer.advance
+
+  balancer.set_idle_limit(balancer.idle_limit, time)
+}

@@ -73,3 +73,12 @@ test "unplugging a machine that's called safe leaves a silent connection where i
   unplug_safe(edit balancer, "pi", cluster([("rock", 0), ("zero", 1)]), 101)
   expect balancer.route([1], 150, is_first: false)?.name == "rock"
 }
+
+test "setting the limit that it already has only gives the time" {
+  var balancer = LearningBalancer.new(cluster([("pi", 1)]), 100, 5)
+  _ = balancer.update(cluster([("pi", 0), ("rock", 1)]), 10)
+  expect balancer.route([1], 20, is_first: false)?.name == "pi"
+  (time, now, remembered) = each((5, 20, 1), (120, 120, 1), (121, 121, 0))
+  set_same_limit(edit balancer, u64(time))
+  expect balancer.now == now and balancer.remembered_count() == remembered
+}
