@@ -204,6 +204,7 @@ pub fn LearningBalancer.advance(edit self, time: u64) {
   // No packet is waiting, so this goes on for as long as it finds something to free.
   spec start = self
   for _ in 0..@memory.entries.size + 1 {
+    // Only what has lapsed is freed, so no answer changes.
     invariant @acts_like(start)
 
     if not @sweep() { break }
@@ -235,11 +236,9 @@ pub fn LearningBalancer.set_idle_limit(edit self, idle_limit: u64, time: u64) {
   claim terminates
 
   if idle_limit != @idle_limit {
-    spec before = self
     @now = max(@now, time)
     @cutoff = @horizon()
     @idle_limit = idle_limit
-    proof time_moves_nothing(before, self)
   }
 
   // This starts to free what has lapsed.
