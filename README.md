@@ -95,6 +95,7 @@ A packet opens its connection, unless it gets nobody. The connection is then ope
 | `update(machines, time)` | Changes membership or weights, or fails with `DuplicateName` and changes nothing, not even the clock. It returns the `moved_slots` and the `previous` table. A connection whose machine is left out now belongs to the new table's choice, or ends if that's nobody. It doesn't go back if the machine does. |
 | `close(connection)` | Ends the connection. |
 | `advance(time)` | Gives the time alone. The clock starts at 0, and in any call an earlier time counts as the latest one. |
+| `set_idle_limit(idle_limit, time)` | Changes the limit from that time on, as below. It's never refused, and never changes the table. |
 | `is_safe_to_unplug(name)` | Is true for a name that isn't listed, and for a machine that has no open connection and hasn't recently owned a slot. It's false for one that has a slot or an open connection. After a yes, nothing goes to the machine until a change gives it a slot. |
 | `remembered_count()` | Counts the connections that it remembers, as of the latest time. They're all open, and either the table would send them elsewhere or their slot recently changed hands. |
 | `slots`, `now`, `idle_limit` | Are the current `SlotTable`, the latest time and the limit. |
@@ -102,6 +103,35 @@ A packet opens its connection, unless it gets nobody. The connection is then ope
 - When a slot changes hands, it's held for its old machine for as long as the idle limit, and a connection that sends a packet there in that time is remembered. So a longer limit takes more memory, and a drained machine may have to wait that long to be safe.
 - The machine from `route` is a `Frozen<Machine>`, which is shared and not copied. Read its `name` and `weight` as usual, or all of it as `.value`.
 - What it has learned isn't saved or shared, any more than pins are.
+
+### Changing the idle limit
+You can set any limit while it runs, as often as you like. The old one applies up to the time that you give, and the new one from then on, even to connections that are already open. Silence still counts from a connection's last packet, and "recently" then means at most the new limit ago.
+
+```stet
+import home/slottable { LearningBalancer, Machine }
+
+fn main() {
+  pi = Machine { name: "pi", weight: 1 }
+  rock = Machine { name: "rock", weight: 4 }
+  var balancer = LearningBalancer.new([pi], idle_limit: 100)
+
+  connection = "laptop:50123"
+  _ = balancer.route(connection, time: 0, is_first: true)
+  _ = balancer.update([Machine { ..pi, weight: 0 }, rock], time: 10)
+
+  // A higher limit keeps a quiet connection open.
+  balancer.set_idle_limit(1000, time: 50)
+  Console.print(balancer.route(connection, time: 900, is_first: false)?.name else "nobody")  // pi
+
+  // A lower one ends it, since it has now been silent for 50, and that finishes the drain.
+  balancer.set_idle_limit(30, time: 950)
+  Console.print("{balancer.is_safe_to_unplug("pi")}")  // true
+}
+```
+
+- A lower limit at once ends the connections that have been silent for longer. So it can lower `remembered_count`, and make a drained machine safe.
+- A higher limit brings nothing back. A connection that has ended stays ended, and a machine that was safe stays safe.
+- Setting the limit that it already has is the same as `advance`.
 
 ## Speed
 These times are for the default size, on one core of a shared x86-64 machine.
@@ -121,6 +151,7 @@ bench/learning_day.stet plays the same day on a `LearningBalancer`, with an idle
 - A remembered connection takes 80 to 130 bytes. A slot takes one byte more while any is held, or four with many machines or recent changes, and five during an update.
 - A packet checks at most two remembered connections, and frees those that are no longer needed. So when many end and a few don't, packets take some 170 ns until they have caught up. A rare packet takes longer, when the Map that holds them is resized, or dropped because none is needed. With a million connections that's up to 10 ms.
 - `remembered_count` looks at every remembered connection, and so may `is_safe_to_unplug` for a machine with no slot. That takes 2 ms for a million.
+- `set_idle_limit` takes about 15 ns however many are remembered, and then frees what it can, as `advance` does. After a flood of 4.8 million connections in 400 MB, a lower limit that ended them all gave their room back in 75 ms. When it left a thousand of them open, the room came back over the next 5 million packets.
 
 ## What's proved
 The table:
@@ -139,11 +170,13 @@ A `Balancer`'s side table, however the hashes of connections collide:
 - `pin_count` and `pinned_to` are the exact numbers of pinned connections.
 - A machine whose weight is 0 gets only the connections that `pinned_to` counts. Once that's 0, unplugging it strands nothing, and moves no open connection.
 
-A `LearningBalancer`, for any times and idle limit:
+A `LearningBalancer`, for any times and idle limits, however often the limit is set:
 - A first packet goes to the table's choice. A later packet of an open connection goes to the same machine as the one before it, whatever came between them, as long as each update lists that machine.
 - A connection whose machine is left out belongs to the new table's choice, if there is one, and then stays there in the same way.
 - A name that isn't listed is safe to unplug, and a machine that has a slot or an open connection isn't. Unplugging one that's called safe moves no open connection, and nothing goes to it until an update gives it a slot.
 - The clock is the latest time that was given, leaving out updates that were refused.
+- Setting the limit leaves the table alone, and `idle_limit` is then the new one. Setting the one that it already has is the same as `advance`.
+- After the limit is set, it remembers no connection that it didn't before, and none that has been silent for longer than the old limit or the new one.
 
 Every call:
 - It finishes, and doesn't panic, unless it's one of the mistakes under "What's checked at run time".
@@ -160,7 +193,7 @@ The proofs stop at these:
 - That the hash spreads connections evenly.
 - That few pins go in the Map.
 - That a `LearningBalancer` remembers only the connections that it may, and frees the rest. That its packets allocate nothing when it's quiet was only measured, by hand.
-- That it calls a drained machine safe in time, and that a later packet of a connection that isn't open goes to the table's choice or a recent owner of its slot.
+- That it calls a drained machine safe in time, also when the limit is lowered, and that a later packet of a connection that isn't open goes to the table's choice or a recent owner of its slot.
 
 The whole `Balancer` is also compared with a plain one that keeps its pins in a Map, and a `LearningBalancer` is judged by a referee that tracks every connection.
 
