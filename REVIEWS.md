@@ -40,3 +40,51 @@ None of these was changed by the review. The owner has since settled the first t
    its ports go to one of them, and overload it. Balancers would have to share the seed.
 6. **Should each machine with a weight get a slot?** With weights of 1 and 200,000, the first gets
    none, and no warning. That's within one of its share, as the spec asks.
+
+## 2027-01-08: a review of the learning balancer and its idle limit
+It found no bug. `Balancer` and `SlotTable` were read, but not tried again by themselves.
+
+### What was tried
+- A caller that added the package, judged by a separate referee over 10,000 runs of 400 calls. They
+  had overlapping and refused changes, up to 500 machines, odd names, connections of 0 to 300 bytes,
+  tied and earlier times, and times and limits up to 2^64 - 1. Every answer kept the rules.
+- 40 million first packets through 34 changes, beside one lasting connection. It never moved, the
+  room came back, and the slowest packet took 4 ms. In a flood of 4.8 million, one took 76 ms.
+- 3,000 changes under a limit that never runs out, of which the last was as fast as the first.
+- Four tasks that shared a balancer, and changed its machines and limit. No connection moved.
+- The README's three examples, which print what it says, and its learning day, which took 30 s here.
+- Six planted slips, all of which the tests caught. Four passed `stet prove`: a `close` that does
+  nothing, a count that includes ended connections, and two ways for an update to renew a silent one.
+
+Connections that are made to collide in the learning balancer's Map weren't tried.
+
+### For the owner to decide
+The rules allow each of these. Each starts with pi alone, and "drain" changes to pi 0 and rock 1.
+The limit is 100, except in the last.
+
+1. **Should a stranger be able to keep a drain from finishing?** Drain at 0. At 100, a later packet
+   of a connection that never sent a first one goes to pi. If it sends one every 100, pi still isn't
+   safe at 1,000,000. You can't list who is on pi in order to close them.
+2. **Should there be a way back from one wrong time?** Give one packet a time of 10^9 when it's
+   really 50. Every other connection ends, and the clock then stands still, so nothing lapses. After
+   the next change, a million connections were remembered. At a real time of 2,000,000 they all
+   still were, even with a limit of 0, and the machine that had lost its slots wasn't safe. A board
+   whose clock is set wrongly and then put right could do this, and README.md doesn't say to use a
+   monotonic clock.
+3. **Should a repeated first packet move an open connection?** Open one at 0, and drain at 1. It goes
+   to pi at 2. A late copy of its SYN at 3 goes to rock, and so does all that follows, with no warning.
+4. **Should a closed connection's last packets reach its machine?** Drain at 0, and keep a connection
+   busy on pi until you close it at 150. A last ACK at 150 goes to rock. Had the slot still been held,
+   it would have gone to pi, and opened the connection again.
+5. **Should a higher limit hold a slot for a connection that has ended?** Open one at 0, and drain at
+   90. It ends at 101. Raise the limit to 1000 at 150, and its next packet, at 1090, goes to pi and
+   opens it again. That looks like coming back, though README.md says that it "stays ended".
+6. **Should there be a cap on what's remembered?** Just after rock joins with a weight of 4, a million
+   forged first packets leave 800,347 remembered. Only a lower limit gets rid of them all sooner, and
+   that ends quiet, real connections too.
+7. **Should one call of `set_idle_limit` or `advance` do a bounded amount of freeing?** With 4.8
+   million remembered, lower the limit so that one stays open. The call takes 0.5 s, while no packet
+   is routed, and gives back none of the 400 MB. The next `advance` takes 0.4 s more, and the room is
+   back after one or two of them. With none left open it takes 12 ms. With a thousand left open and
+   no packets, the room comes back after more than a thousand calls of `advance`. The longest time
+   that README.md gives for this call is 75 ms.
