@@ -171,12 +171,12 @@ A `Balancer`'s side table, however the hashes of connections collide:
 - A machine whose weight is 0 gets only the connections that `pinned_to` counts. Once that's 0, unplugging it strands nothing, and moves no open connection.
 
 A `LearningBalancer`, for any times and idle limits, however often the limit is set:
-- A first packet goes to the table's choice. A later packet of an open connection goes to the same machine as the one before it, whatever came between them, as long as each update lists that machine.
-- A connection whose machine is left out belongs to the new table's choice, if there is one, and then stays there in the same way.
+- A first packet goes to the table's choice. The connection then stays with that machine for as long as it's open, and each update lists the machine.
+- If an update leaves its machine out, an open connection moves to the new table's choice, if there is one. It then stays with that machine.
 - A name that isn't listed is safe to unplug, and a machine that has a slot or an open connection isn't. Unplugging one that's called safe moves no open connection, and nothing goes to it until an update gives it a slot.
 - The clock is the latest time that was given, leaving out updates that were refused.
-- Setting the limit leaves the table alone, and `idle_limit` is then the new one. Setting the one that it already has is the same as `advance`.
-- After the limit is set, it remembers no connection that it didn't before, and none that has been silent for longer than the old limit or the new one.
+- Setting the limit changes `idle_limit`, and never the table. Setting the limit that it already has is the same as `advance`.
+- Setting the limit never brings back a connection that it has forgotten. It forgets those whose last packet, by its own record, is older than the old limit or the new one allows.
 
 Every call:
 - It finishes, and doesn't panic, unless it's one of the mistakes under "What's checked at run time".
@@ -184,6 +184,8 @@ Every call:
 
 The proofs stop at these:
 - They can't tell whether you gave a `Balancer`'s `update` every open connection. One that you left out may move, isn't reported as stranded and isn't counted by `pinned_to`.
+- They show that a `LearningBalancer` never ends a connection too early. That it ends one on time is only tested, and so is the number that `remembered_count` gives.
+- They take your word for the time, and for which packets are first. One time that's far ahead ends the open connections, and a repeated first packet may move its connection.
 - They say nothing about how long a call takes, or about running out of memory.
 - They take the claims of Stet's own libraries as given. XXH64 means the specification in its `xxh` package.
 
@@ -191,11 +193,13 @@ The proofs stop at these:
 - Which slots each machine claims, and which machines get the spare slots. Balancers of different releases need these as well as the hash in order to agree, so they're compared with a plain version, the Maglev paper's example and tables that a separate program worked out.
 - That few slots move needlessly. At the default size it's usually under 1% of the table, but a rare pair of names can make it over 20%.
 - That the hash spreads connections evenly.
-- That few pins go in the Map.
-- That a `LearningBalancer` remembers only the connections that it may, and frees the rest. That its packets allocate nothing when it's quiet was only measured, by hand.
-- That it calls a drained machine safe in time, also when the limit is lowered, and that a later packet of a connection that isn't open goes to the table's choice or a recent owner of its slot.
+- That few pins go in the Map, where they take more room.
+- That a `LearningBalancer` forgets a connection once you close it, or it has been silent for too long. That includes keeping a true record of its last packet through an update.
+- That it remembers a connection only if the table would send it elsewhere or its slot recently changed hands, and frees the room of the rest.
+- That it calls a drained machine safe as soon as it should, even when the limit is lowered.
+- That a later packet of a connection that isn't open goes to the table's choice, or to a recent owner of its slot.
 
-The whole `Balancer` is also compared with a plain one that keeps its pins in a Map, and a `LearningBalancer` is judged by a referee that tracks every connection.
+The whole `Balancer` is also compared with a plain one that keeps its pins in a Map, and a `LearningBalancer` is judged by a referee that tracks every connection. That its packets allocate nothing, with nothing remembered and no recent change, was only measured by hand.
 
 ## What's checked at run time
 Three mistakes panic: asking `owner` for a slot that's outside the table, giving `moved_slots` a table of another size, and listing more than `max_machines` machines.
