@@ -80,7 +80,7 @@ The limit is 100, except in the last.
    90. It ends at 101. Raise the limit to 1000 at 150, and its next packet, at 1090, goes to pi and
    opens it again. That looks like coming back, though README.md says that it "stays ended".
 6. **Should there be a cap on what's remembered?** Just after rock joins with a weight of 4, a million
-   forged first packets leave 800,347 remembered. Only a lower limit gets rid of them all sooner, and
+   forged first packets leave 800,347 remembered. A lower limit gets rid of them sooner, but
    that ends quiet, real connections too.
 7. **Should one call of `set_idle_limit` or `advance` do a bounded amount of freeing?** With 4.8
    million remembered, lower the limit so that one stays open. The call takes 0.5 s, while no packet
