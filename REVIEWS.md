@@ -88,3 +88,55 @@ The limit is 100, except in the last.
    back after one or two of them. With none left open it takes 12 ms. With a thousand left open and
    no packets, the room comes back after more than a thousand calls of `advance`. The longest time
    that README.md gives for this call is 75 ms.
+
+## 2027-01-09: a second look, where the last review didn't go
+It found one small bug, which is in speed. It found no wrong answer, panic or hang.
+
+### The bug: packets can be slow with nothing remembered and no recent change
+**Input.** Start a `LearningBalancer` with pi alone, the default size and a limit of 100.
+1. At 0, change to pi 0 and rock 1.
+2. At 1, send the first packets of a million different connections of 13 bytes.
+3. At 100, send a later packet of "ssh", and then close "ssh".
+4. At 150, send a first packet of "x". Now `remembered_count` is 0, and the change isn't recent.
+5. Still at 150, time the first packets of a million new connections.
+
+**The right answer.** Each costs about what a `Balancer`'s `route` does, which was 7 to 15 ns here.
+Rule 11 in NOTES.md and "Speed" in README.md both promise that, with no exception, as the ticket for
+the learning balancer asked. README.md allows slower packets "when many end and a few don't", but
+here they have all ended.
+
+**What it did.** In three runs of a release build, the next 500,000 packets took 415 to 862 ns each,
+which is some 30 to 90 times as long. The rest took 8 to 18 ns. Without step 3, they all took 8 to
+18 ns. So about 0.3 s is lost in all.
+
+### What was tried
+- The same traffic through a `Balancer` with a true list, a `LearningBalancer`, and a second one with
+  reversed lists, tripled weights, and times scaled by 2^40 and begun at 2^63, which was often
+  replaced by its copy. In 2,100 runs of 3,000 steps, with sizes from 2 to 65,537, odd names and
+  changing limits, every route and report agreed, and no open connection left a listed machine.
+- Those runs in a release build, and the first 210 in development, JavaScript and Wasm builds. All
+  gave the same answers. A table that's built as a `const` equals one that's built at run time.
+- Six patterns of nearly equal keys, of 13 to 200 bytes, in the learning balancer's Map. Half a
+  million of each took about as long as random ones. No attack was worked out from the Map's own hash.
+- Closing and opening 3 million connections, at 16 counts from 1,000 to 2^20. None took over 3 ms.
+- A flood of 4 million, and then 20 million more first packets, with 4,000 scattered survivors or
+  with a change every 90. The process went from 320 MB to about 30 MB, and stayed there.
+- 1,800 single changes among 2 to 10,000 machines. At most 1.4% of the slots moved needlessly.
+- A learning balancer of 100 million slots, whose update took 29 s, and one with 65,537 draining
+  machines, where asking whether each was safe took 3 s in all.
+- A caller that says `must only panic explicitly`, which is released with both kinds of balancer.
+  `stet prove deps` passes in it.
+
+### For the owner to decide
+1. **Should a mistyped name be called safe?** Drain pi while a connection is open on it.
+   `is_safe_to_unplug("pi")` is false, but it's true for "Pi", and for "pi" with a newline after it.
+   `pinned_to("Pi")` is 0 too. The rules say so, but a script that waits on either would unplug a busy
+   board.
+2. **Should README.md warn about one balancer behind another?** Share a million connections among
+   "0" to "3", and share those of "0" again among workers that are also named "0" to "3". All 249,703
+   go to one worker, with no warning. They're shared evenly if the workers have other names, or if
+   the second table's size is 65,539.
+3. **Should README.md give the longer pauses with a million remembered?** It says that a rare packet
+   takes up to 10 ms. After 4 million of them were closed and opened again at random, the packet that
+   found them all ended took 32 to 45 ms. An `update` with them open took 150 to 190 ms, and README.md
+   only gives the busy day's 4 ms.
