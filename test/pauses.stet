@@ -1,0 +1,115 @@
+// Times a LearningBalancer after a flood of a million connections. Each time is compared with that
+// of a flood that ends all at once, so the speed of the machine doesn't matter.
+import slottable { LearningBalancer, Machine }
+import unix { Process }
+
+const flood_size = 1_000_000
+
+// This leaves out the time when another program has the processor.
+fn nanoseconds_of(work: fn()) -> Int {
+  start = Process.read_clock(:thread)
+  work()
+  Process.read_clock(:thread) - start
+}
+
+// A busy machine can spoil one measurement, but hardly three.
+fn expect_within<E>(limit: Int, what: Str, measure: fn() -> Int fails E) fails E {
+  var taken = 0
+  for _ in 0..3 {
+    taken = measure()
+    if taken <= limit { return }
+  }
+
+  panic("{what} took {taken / 1000} us, where the limit is {limit / 1000} us")
+}
+
+fn client(number: Int) -> [u8; 13] {
+  var connection = [u8(0); 13]
+  connection.store_le64(0, u64(number))
+  connection
+}
+
+fn only_pi() -> LearningBalancer {
+  LearningBalancer.new([Machine { name: "pi", weight: 1 }], 100)
+}
+
+fn drain(edit balancer: LearningBalancer, time: u64) {
+  machines = [Machine { name: "pi", weight: 0 }, Machine { name: "rock", weight: 1 }]
+  _ = balancer.update(machines, time)
+}
+
+fn send(edit balancer: LearningBalancer, connection: [u8], time: u64, is_first: Bool, home: Str) {
+  if balancer.route(connection, time, is_first)?.name != home {
+    panic("a packet didn't go to {home} at {time}")
+  }
+}
+
+fn expect_state(balancer: LearningBalancer, remembered: Int, is_pi_safe: Bool) {
+  if balancer.remembered_count() != remembered { panic("it doesn't remember {remembered}") }
+  if balancer.is_safe_to_unplug("pi") != is_pi_safe { panic("it's wrong about unplugging pi") }
+}
+
+// "ssh" is open on pi, which is draining, and a flood has gone to rock.
+fn flooded() -> LearningBalancer {
+  var balancer = only_pi()
+  send(edit balancer, "ssh", 0, is_first: true, "pi")
+  drain(edit balancer, 0)
+  for i in 0..flood_size { send(edit balancer, client(i), 1, is_first: true, "rock") }
+  balancer
+}
+
+// Lowers the limit to 10 at 50, then gives that time a hundred times, and returns the longest call.
+fn longest_pause(edit balancer: LearningBalancer) -> Int {
+  var longest = nanoseconds_of(() => balancer.set_idle_limit(10, 50))
+  for _ in 0..100 {
+    longest = max(longest, nanoseconds_of(() => balancer.advance(50)))
+  }
+
+  longest
+}
+
+fn pause_when_all_end() -> Int {
+  var balancer = flooded()
+  longest_pause(edit balancer)
+}
+
+fn pause_when_ssh_stays() -> Int {
+  var balancer = flooded()
+  send(edit balancer, "ssh", 50, is_first: false, "pi")
+  pause = longest_pause(edit balancer)
+  expect_state(balancer, remembered: 1, is_pi_safe: false)
+  send(edit balancer, "ssh", 60, is_first: false, "pi")
+  balancer.advance(71)
+  expect_state(balancer, remembered: 0, is_pi_safe: true)
+  pause
+}
+
+// The flood is on pi, and only those that `stays` picks send a packet at 50.
+fn pause_when_some_stay(stays: fn(Int) -> Bool) -> Int {
+  var balancer = only_pi(), staying = 0
+  for i in 0..flood_size { send(edit balancer, client(i), 0, is_first: true, "pi") }
+  drain(edit balancer, 0)
+  for i in 0..flood_size { send(edit balancer, client(i), 1, is_first: false, "pi") }
+  for i in 0..flood_size {
+    if not stays(i) { continue }
+    send(edit balancer, client(i), 50, is_first: false, "pi")
+    staying += 1
+  }
+
+  pause = longest_pause(edit balancer)
+  expect_state(balancer, remembered: staying, is_pi_safe: false)
+  for i in 0..flood_size {
+    send(edit balancer, client(i), 60, is_first: false, if stays(i) { "pi" } else { "rock" })
+  }
+
+  pause
+}
+
+fn main() {
+  // These take up to about twice as long. Freeing them one by one takes over thirty times as long.
+  limit = 6 * pause_when_all_end()
+  expect_within(limit, "a call with ssh open", pause_when_ssh_stays)
+  expect_within(limit, "a call with every second one open", () => {
+    pause_when_some_stay(i => i % 2 == 0)
+  })
+}
