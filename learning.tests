@@ -272,3 +272,35 @@ test "after a flood, a lower limit lets packets free all but the busy connection
   for _ in 0..1000 { expect balancer.later(a, 50) == "pi" }
   expect balancer.memory.entries.size == 1
 }
+
+// So many clients in a row, of which every one, every second one and so on stays open, or none.
+data Stretch { size: u8, stays_every: Spacing }
+type Spacing = u8 where it < 6
+
+test "the room comes back whichever connections stay, by packets or by the time alone" (
+  stretches: List<Stretch>,
+  sends_packets: Bool,
+) {
+  var balancer = LearningBalancer.new(cluster([("pi", 1)]), 100, size: 3)
+  balancer.change_to([("pi", 0), ("rock", 1)], 0)
+  stays = stretches.flat_map(stretch => {
+    List.filled_by(stretch.size, i => stretch.stays_every > 0 and i % stretch.stays_every == 0)
+  })
+
+  for i in 0..stays.size { expect balancer.later("client{i}", 1) == "pi" }
+  for i, is_busy in stays {
+    if is_busy { expect balancer.later("client{i}", 50) == "pi" }
+  }
+
+  balancer.set_idle_limit(10, 50)
+  if sends_packets {
+    for _ in 0..2 * stays.size { expect balancer.first(a, 50) == "rock" }
+  } else {
+    for _ in 0..100 { balancer.advance(50) }
+  }
+
+  open = stays.count(is_busy => is_busy)
+  expect balancer.remembered_count() == open
+  expect balancer.memory.entries.size <= 2 * open
+  expect balancer.memory.peak <= 4 * balancer.memory.entries.size
+}

@@ -112,4 +112,20 @@ fn main() {
   expect_within(limit, "a call with every second one open", () => {
     pause_when_some_stay(i => i % 2 == 0)
   })
+
+  // No share of the flood may stall it by staying open, wherever in the flood they are.
+  for percent in [1, 2, 10, 25, 33, 50, 90] {
+    staying = flood_size * percent / 100
+    expect_within(limit, "a call with the first {percent}% open", () => {
+      pause_when_some_stay(i => i < staying)
+    })
+
+    expect_within(limit, "a call with the last {percent}% open", () => {
+      pause_when_some_stay(i => i >= flood_size - staying)
+    })
+
+    expect_within(limit, "a call with a scattered {percent}% open", () => {
+      pause_when_some_stay(i => i * 7919 % flood_size < staying)
+    })
+  }
 }
