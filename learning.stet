@@ -201,14 +201,9 @@ pub fn LearningBalancer.advance(edit self, time: u64) {
   @now = max(@now, time)
   proof time_moves_nothing(before, self)
 
-  // No packet is waiting, so this goes on for as long as it finds something to free.
-  spec start = self
-  for _ in 0..@memory.entries.size + 1 {
-    // Only what has lapsed is freed, so no answer changes.
-    invariant @acts_like(start)
-
-    if not @sweep() { break }
-  }
+  @sweep()
+  @memory.catch_up(@horizon())
+  @is_settled = @holds.is_empty() and @memory.is_freed()
 }
 
 // Gives the time under the old limit, and then changes it, even for the connections that are open.
@@ -245,14 +240,13 @@ pub fn LearningBalancer.set_idle_limit(edit self, idle_limit: u64, time: u64) {
   @advance(time)
 }
 
-// Frees a little of what has lapsed, and returns whether it's worth going on.
-inline fn LearningBalancer.sweep(edit self) -> ignorable Bool {
+// Frees a little of what has lapsed.
+inline fn LearningBalancer.sweep(edit self) {
   claim @acts_like(old self)
 
   @holds.sweep(@horizon())
-  has_freed = @memory.sweep(@horizon())
+  @memory.sweep(@horizon())
   @is_settled = @holds.is_empty() and @memory.is_freed()
-  has_freed
 }
 
 // Changes to a new list of the machines that are available. A connection whose machine is left out

@@ -2,7 +2,8 @@
 //
 // An entry lapses just by the passing of time, and from then on it counts as absent. Its room is
 // freed later, by a sweep that looks at one entry at a time, so that no packet pays for them all.
-// Only when they have all lapsed are they dropped together.
+// When all or nearly all have lapsed, they're dropped together. No other way of freeing them may
+// take much longer in one call than that does.
 //
 // A `horizon` is the earliest time that still counts as recent.
 import ./holds { Hold, Holds }
@@ -28,12 +29,19 @@ pub inline fn entry_for(home: Int?, last_seen: u64, owner: Int?, hold: Hold?) ->
   Entry { position, last_seen, needed_at: (try hold).since }
 }
 
+// Freeing one entry by itself costs as much as dropping or looking at about this many in a row.
+const cost_of_one = 64
+
 pub type Memory {
   pub readonly entries: Map<List<u8>, Entry> = Map(),
   // Once this time isn't recent, every entry has lapsed.
   latest: u64 = 0,
   // The sweep works down from the last entry, so that new ones can't keep it from finishing a pass.
   unswept: Size = 0,
+  // Whether so many have lapsed that `catch_up` is hurrying the sweep through its pass.
+  is_behind: Bool = false,
+  // This picks the entries for a sample. It only decides when room is freed, and never an answer.
+  seed: u64 = 0,
   // The most entries that the Map has had since it last gave back room.
   peak: Size = 0,
   // A Map can't be given its own key to remove. This has room for a copy of any of them, so that
@@ -165,31 +173,101 @@ pub inline fn Memory.is_freed(self) -> Bool {
   @peak == 0
 }
 
-// Frees the next entry if it has lapsed, or the whole Map if they all have. Returns true if it
-// freed a single entry, so that there may be more.
-pub inline fn Memory.sweep(edit self, horizon: u64) -> ignorable Bool {
-  claim every connection: List<u8> {
-    @get(connection, horizon) == (old self).get(connection, horizon)
-  }
-
-  claim every connection, entry in @entries { (old @entries).get(connection) == entry }
+// Frees the next entry if it has lapsed, or the whole Map if they all have.
+pub inline fn Memory.sweep(edit self, horizon: u64) {
+  claim @lacks_only_lapsed(old self, horizon)
 
   // With nothing left to keep, dropping the Map is some fifty times cheaper than emptying it.
   if @entries.is_empty() or @latest < horizon {
     if not @is_freed() { self = Memory.empty() }
-    return false
+    return
   }
 
   if @unswept == 0 or @unswept > @entries.size { @unswept = @entries.size }
   @unswept -= 1
   if @entries.value_at(@unswept).has_lapsed(horizon) {
     @free(@unswept)
-    return true
+  } else if @unswept == 0 and @is_sparse() {
+    @shrink()
+  }
+}
+
+// Does one larger piece of freeing, for when no packet is waiting. Unless a good share of the
+// entries have lapsed, it nearly always just looks at one.
+pub fn Memory.catch_up(edit self, horizon: u64) {
+  claim @lacks_only_lapsed(old self, horizon)
+
+  if @entries.is_empty() { return }
+
+  if @is_behind {
+    @hurry(horizon)
+  } else if @sample_has_lapsed(2, horizon) {
+    @is_behind = not @drop_all_but_a_few(horizon)
+    @unswept = @entries.size
+  } else if @is_sparse() {
+    @shrink()
+  }
+}
+
+// Goes on with the sweep's pass, for about as long as it would take to drop the Map at its peak.
+fn Memory.hurry(edit self, horizon: u64) {
+  claim @lacks_only_lapsed(old self, horizon)
+
+  // Going through a third of them takes no longer than that, and makes the Map quicker to shrink.
+  if @entries.size <= @peak / 3 {
+    @free_all_lapsed(horizon)
+    @is_behind = false
+    return
   }
 
-  // A few lasting connections mustn't keep the room of a crowd that has gone.
-  if @unswept == 0 and @entries.size <= @peak / 4 { @shrink() }
-  false
+  var work = 0
+  for index in reverse 0..min(@unswept, @entries.size) {
+    if work >= @peak { return }
+
+    @unswept = index
+    if @entries.value_at(index).has_lapsed(horizon) {
+      @free(index)
+      work += cost_of_one
+    } else {
+      work += 1
+    }
+  }
+
+  @is_behind = false
+}
+
+// Whether this many entries, picked at random, have all lapsed.
+fn Memory.sample_has_lapsed(edit self, size: Size, horizon: u64) -> Bool {
+  proved require not @entries.is_empty()
+
+  for _ in 0..size {
+    // This is Knuth's linear congruential generator.
+    @seed = @seed *% 6_364_136_223_846_793_005 +% 1_442_695_040_888_963_407
+    index = Int(@seed.mul_high(u64(@entries.size)))
+    if not @entries.value_at(index).has_lapsed(horizon) { return false }
+  }
+
+  true
+}
+
+// Copies the entries that haven't lapsed to a new Map, and drops the old one. If there are too many
+// for that to be quick, it changes nothing and returns false.
+fn Memory.drop_all_but_a_few(edit self, horizon: u64) -> Bool {
+  claim @lacks_only_lapsed(old self, horizon)
+
+  var kept = Memory.empty()
+  for connection, entry in @entries {
+    if entry.has_lapsed(horizon) { continue }
+    if kept.entries.size >= @entries.size / cost_of_one { return false }
+    kept.put(connection, entry)
+  }
+
+  self = kept
+  true
+}
+
+fn Memory.free_all_lapsed(edit self, horizon: u64) {
+  @entries.retain((_, entry) => not entry.has_lapsed(horizon))
 }
 
 fn Memory.free(edit self, index: Int) {
@@ -205,6 +283,9 @@ fn Memory.free(edit self, index: Int) {
   @entries.swap_remove(@scratch)
 }
 
+// A few lasting connections mustn't keep the room of a crowd that has gone.
+inline fn Memory.is_sparse(self) -> Bool { @entries.size <= @peak / 4 }
+
 fn Memory.shrink(edit self) {
   @entries.shrink_to_fit()
   @peak = @entries.size
@@ -215,6 +296,12 @@ fn Memory.shrink(edit self) {
 pub spec fn Memory.get(self, connection: [u8], horizon: u64) -> Entry? {
   entry = try @entries.get(connection)
   if entry.has_lapsed(horizon) { none } else { entry }
+}
+
+// Whether it has the entries that it had before, apart from some that have lapsed.
+pub spec fn Memory.lacks_only_lapsed(self, before: Memory, horizon: u64) -> Bool {
+  (every connection: List<u8> { @get(connection, horizon) == before.get(connection, horizon) })
+    and every connection, entry in @entries { before.entries.get(connection) == entry }
 }
 
 pub spec fn Memory.differs_only_at(self, connection: [u8], before: Memory) -> Bool {

@@ -24,10 +24,15 @@ test "a renewed entry lasts longer, but only while it's needed" {
 test "each sweep frees at most one entry, and in the end all the room" {
   var memory = crowd(50, 10)
   memory.put("client0", seen_at(11))
-  for left in reverse 1..50 { expect memory.sweep(11) and memory.entries.size == left }
+  for left in reverse 1..50 {
+    memory.sweep(11)
+    expect memory.entries.size == left
+  }
+
   memory.remove("client0")
   expect not memory.is_freed()
-  expect not memory.sweep(11) and memory.is_freed()
+  memory.sweep(11)
+  expect memory.is_freed()
 }
 
 test "once every entry has lapsed, one sweep frees them all" {
@@ -54,6 +59,27 @@ test "a pass goes on after entries are removed under it" {
   memory.put("client0", seen_at(11))
   memory.sweep(10)
   for i in 0..7 { memory.remove("client{i}") }
-  for _ in 0..3 { expect memory.sweep(11) }
-  expect memory.entries.is_empty()
+  for left in reverse 0..3 {
+    memory.sweep(11)
+    expect memory.entries.size == left
+  }
+}
+
+test "catching up drops a crowd at once if only a few of it are left" {
+  var memory = crowd(640, 10)
+  for i in 0..10 { memory.put("client{i * 64}", seen_at(11)) }
+  memory.catch_up(11)
+  expect memory.entries.size == 10 and memory.peak == 10 and memory.count(11) == 10
+}
+
+test "with more left, each catch-up frees a little, until the room is back" {
+  var memory = crowd(640, 10)
+  for i in 0..128 { memory.put("client{i * 5}", seen_at(11)) }
+  for _ in 0..60 {
+    before = memory.entries.size
+    memory.catch_up(11)
+    expect before - memory.entries.size <= 10 or before <= 640 / 3
+  }
+
+  expect memory.entries.size == 128 and memory.peak == 128 and memory.count(11) == 128
 }
