@@ -6,7 +6,7 @@ import unix { Process }
 const flood_size = 1_000_000
 
 // This leaves out the time when another program has the processor.
-fn nanoseconds_of(work: fn()) -> Int {
+fn nanoseconds_of<E>(work: fn() fails E) -> Int fails E {
   start = Process.read_clock(:thread)
   work()
   Process.read_clock(:thread) - start
@@ -84,25 +84,35 @@ fn pause_when_ssh_stays() -> Int {
   pause
 }
 
-// The flood is on pi, and only those that `stays` picks send a packet at 50.
-fn pause_when_some_stay(stays: fn(Int) -> Bool) -> Int {
-  var balancer = only_pi(), staying = 0
+// The flood is on pi, and only those that `stays` picks have sent a packet at 50.
+fn flooded_on_pi(stays: fn(Int) -> Bool) -> LearningBalancer {
+  var balancer = only_pi()
   for i in 0..flood_size { send(edit balancer, client(i), 0, is_first: true, "pi") }
   drain(edit balancer, 0)
   for i in 0..flood_size { send(edit balancer, client(i), 1, is_first: false, "pi") }
   for i in 0..flood_size {
-    if not stays(i) { continue }
-    send(edit balancer, client(i), 50, is_first: false, "pi")
-    staying += 1
+    if stays(i) { send(edit balancer, client(i), 50, is_first: false, "pi") }
   }
 
+  balancer
+}
+
+fn pause_when_some_stay(stays: fn(Int) -> Bool) -> Int {
+  var balancer = flooded_on_pi(stays)
   pause = longest_pause(edit balancer)
+  staying = List.filled_by(flood_size, stays).count(is_open => is_open)
   expect_state(balancer, remembered: staying, is_pi_safe: false)
   for i in 0..flood_size {
     send(edit balancer, client(i), 60, is_first: false, if stays(i) { "pi" } else { "rock" })
   }
 
   pause
+}
+
+// A change gives the time too, and by 120 those that didn't stay have ended.
+fn change_when_some_stay(stays: fn(Int) -> Bool) -> Int {
+  var balancer = flooded_on_pi(stays)
+  nanoseconds_of(() => drain(edit balancer, 120))
 }
 
 fn main() {
@@ -126,6 +136,14 @@ fn main() {
 
     expect_within(limit, "a call with a scattered {percent}% open", () => {
       pause_when_some_stay(i => i * 7919 % flood_size < staying)
+    })
+  }
+
+  // A change has to look at every connection, but those that have ended mustn't add much to that.
+  change_limit = 4 * change_when_some_stay(_ => true)
+  for spacing in [2, 10, flood_size] {
+    expect_within(change_limit, "a change with one in {spacing} open", () => {
+      change_when_some_stay(i => i % spacing == 0)
     })
   }
 }
