@@ -109,6 +109,9 @@ pub fn Memory.carry_over(
     }
   }
 
+  // With this many lapsed, it's quicker than freeing each in its turn.
+  if @entries.size - @count(horizon) > @entries.size / 8 { @free_all_lapsed(horizon) }
+
   spec start = @entries
   for index in reverse 0..@entries.size {
     // Freeing an entry only moves one that's done, so those that are left are as they were.
