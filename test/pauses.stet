@@ -115,6 +115,20 @@ fn change_when_some_stay(stays: fn(Int) -> Bool) -> Int {
   nanoseconds_of(() => drain(edit balancer, 120))
 }
 
+// Times a second flood at 150. By then nothing is remembered, however `leave` ends "ssh".
+fn flood_after(leave: fn(edit LearningBalancer)) -> Int {
+  var balancer = flooded()
+  leave(edit balancer)
+  taken = nanoseconds_of(() => {
+    for i in 0..flood_size {
+      send(edit balancer, client(flood_size + i), 150, true, "rock")
+    }
+  })
+
+  expect_state(balancer, remembered: 0, is_pi_safe: true)
+  taken
+}
+
 fn main() {
   // These take up to about twice as long. Freeing them one by one takes over thirty times as long.
   limit = 6 * pause_when_all_end()
@@ -146,4 +160,20 @@ fn main() {
       change_when_some_stay(i => i % spacing == 0)
     })
   }
+
+  // With nothing remembered, it shouldn't matter that "ssh" was once the last to be seen.
+  flood_limit = 3 * flood_after((edit _) => {})
+  expect_within(flood_limit, "a flood after ssh was closed", () => flood_after((edit balancer) => {
+    send(edit balancer, "ssh", 100, is_first: false, "pi")
+    balancer.close("ssh")
+  }))
+
+  expect_within(
+    flood_limit,
+    "a flood after ssh started afresh",
+    () => flood_after((edit balancer) => {
+      send(edit balancer, "ssh", 100, is_first: false, "pi")
+      send(edit balancer, "ssh", 101, is_first: true, "rock")
+    }),
+  )
 }
