@@ -1,3 +1,5 @@
+import sim
+
 import ./clusters { cluster }
 
 const a = "laptop:50123"
@@ -303,4 +305,46 @@ test "the room comes back whichever connections stay, by packets or by the time 
   expect balancer.remembered_count() == open
   expect balancer.memory.entries.size <= 2 * open
   expect balancer.memory.peak <= 4 * balancer.memory.entries.size
+}
+
+type Client = u8 where it < 3
+type Weight = u32 where it < 2
+type Ticks = u64 where it < 8
+
+type Event =
+  | flood
+  | packet(Client, Bool)
+  | close(Client)
+  | wait(Ticks)
+  | set_limit(Ticks)
+  | change(Weight, Weight)
+
+// A settled balancer's packet only reads the table, as plain routing does.
+test "with nothing remembered and no recent change, one packet settles it, whatever came before" (
+  events: List<Event>,
+) {
+  var balancer = LearningBalancer.new(cluster([("pi", 1)]), 5, size: 3)
+  balancer.change_to([("pi", 0), ("rock", 1)], 0)
+  var now: u64 = 0, changed_at: u64 = 0
+  for event in [Event.flood] + events {
+    match event {
+      :flood => for i in 0..10 { _ = balancer.first("flood{i}", now) }
+      :packet(client, is_first) => _ = balancer.route([client], now, is_first)
+      :close(client) => balancer.close([client])
+      :wait(ticks) => now += ticks
+      :set_limit(limit) => balancer.set_idle_limit(limit, now)
+      :change(pi, rock) => {
+        balancer.change_to([("pi", pi), ("rock", rock)], now)
+        changed_at = now
+      }
+    }
+
+    // Only the clock is moved, since any call that gives the time also frees something.
+    for time in now..now + 8 {
+      var idle = LearningBalancer { ..balancer, now: time }
+      if idle.remembered_count() > 0 or time - changed_at <= idle.idle_limit { continue }
+      allocated = sim.bytes_allocated(() => _ = idle.route(a, time, is_first: true))
+      expect idle.is_settled and allocated == 0
+    }
+  }
 }

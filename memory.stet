@@ -179,6 +179,7 @@ pub inline fn Memory.is_freed(self) -> Bool {
 // Frees the next entry if it has lapsed, or the whole Map if they all have.
 pub inline fn Memory.sweep(edit self, horizon: u64) {
   claim @lacks_only_lapsed(old self, horizon)
+  claim if (old self).count(horizon) == 0 { @is_freed() }
 
   // With nothing left to keep, dropping the Map is some fifty times cheaper than emptying it.
   if @entries.is_empty() or @latest < horizon {
