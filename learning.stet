@@ -203,7 +203,6 @@ pub fn LearningBalancer.advance(edit self, time: u64) {
 
   @sweep()
   @memory.catch_up(@horizon())
-  @is_settled = @holds.is_empty() and @memory.is_freed()
 }
 
 // Gives the time under the old limit, and then changes it, even for the connections that are open.

@@ -34,7 +34,8 @@ const cost_of_one = 64
 
 pub type Memory {
   pub readonly entries: Map<List<u8>, Entry> = Map(),
-  // Once this time isn't recent, every entry has lapsed.
+  // Once this time isn't recent, every entry has lapsed. They may have done so sooner, since it
+  // isn't lowered when an entry is removed or replaced.
   latest: u64 = 0,
   // The sweep works down from the last entry, so that new ones can't keep it from finishing a pass.
   unswept: Size = 0,
@@ -42,6 +43,9 @@ pub type Memory {
   is_behind: Bool = false,
   // This picks the entries for a sample. It only decides when room is freed, and never an answer.
   seed: u64 = 0,
+  // The index where the last sample stopped, which is a good place to look for an entry that's
+  // left.
+  sampled: Size = 0,
   // The most entries that the Map has had since it last gave back room.
   peak: Size = 0,
   // A Map can't be given its own key to remove. This has room for a copy of any of them, so that
@@ -176,7 +180,7 @@ pub inline fn Memory.is_freed(self) -> Bool {
   @peak == 0
 }
 
-// Frees the next entry if it has lapsed, or the whole Map if they all have.
+// Frees the next entry if it has lapsed, or the whole Map if hardly any haven't.
 pub inline fn Memory.sweep(edit self, horizon: u64) {
   claim @lacks_only_lapsed(old self, horizon)
   claim if (old self).count(horizon) == 0 { @is_freed() }
@@ -190,7 +194,7 @@ pub inline fn Memory.sweep(edit self, horizon: u64) {
   if @unswept == 0 or @unswept > @entries.size { @unswept = @entries.size }
   @unswept -= 1
   if @entries.value_at(@unswept).has_lapsed(horizon) {
-    @free(@unswept)
+    if not (@seems_deserted(horizon) and @drop_all_but_a_few(horizon)) { @free(@unswept) }
   } else if @unswept == 0 and @is_sparse() {
     @shrink()
   }
@@ -240,6 +244,14 @@ fn Memory.hurry(edit self, horizon: u64) {
   @is_behind = false
 }
 
+// This is true if every entry has lapsed, and is seldom so unless nearly all have.
+fn Memory.seems_deserted(edit self, horizon: u64) -> Bool {
+  proved require not @entries.is_empty()
+
+  (@sampled >= @entries.size or @entries.value_at(@sampled).has_lapsed(horizon))
+    and @sample_has_lapsed(256, horizon)
+}
+
 // Whether this many entries, picked at random, have all lapsed.
 fn Memory.sample_has_lapsed(edit self, size: Size, horizon: u64) -> Bool {
   proved require not @entries.is_empty()
@@ -247,8 +259,8 @@ fn Memory.sample_has_lapsed(edit self, size: Size, horizon: u64) -> Bool {
   for _ in 0..size {
     // This is Knuth's linear congruential generator.
     @seed = @seed *% 6_364_136_223_846_793_005 +% 1_442_695_040_888_963_407
-    index = Int(@seed.mul_high(u64(@entries.size)))
-    if not @entries.value_at(index).has_lapsed(horizon) { return false }
+    @sampled = Int(@seed.mul_high(u64(@entries.size)))
+    if not @entries.value_at(@sampled).has_lapsed(horizon) { return false }
   }
 
   true

@@ -56,13 +56,15 @@ test "a pass keeps what hasn't lapsed, and gives back the room of the rest" {
 
 test "a pass goes on after entries are removed under it" {
   var memory = crowd(10, 10)
-  memory.put("client0", seen_at(11))
+  memory.put("client9", seen_at(11))
   memory.sweep(10)
-  for i in 0..7 { memory.remove("client{i}") }
-  for left in reverse 0..3 {
+  for i in 0..6 { memory.remove("client{i}") }
+  for left in reverse 1..4 {
     memory.sweep(11)
     expect memory.entries.size == left
   }
+
+  expect memory.entries.get("client9") == seen_at(11)
 }
 
 test "catching up drops a crowd at once if only a few of it are left" {
