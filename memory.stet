@@ -114,7 +114,9 @@ pub fn Memory.carry_over(
   }
 
   // With this many lapsed, it's quicker than freeing each in its turn.
-  if @entries.size - @count(horizon) > @entries.size / 8 { @free_all_lapsed(horizon) }
+  if @entries.size - @count(horizon) > @entries.size / 8 {
+    @entries.retain((_, entry) => not entry.has_lapsed(horizon))
+  }
 
   spec start = @entries
   for index in reverse 0..@entries.size {
@@ -221,13 +223,6 @@ pub fn Memory.catch_up(edit self, horizon: u64) {
 fn Memory.hurry(edit self, horizon: u64) {
   claim @lacks_only_lapsed(old self, horizon)
 
-  // Going through a third of them takes no longer than that, and makes the Map quicker to shrink.
-  if @entries.size <= @peak / 3 {
-    @free_all_lapsed(horizon)
-    @is_behind = false
-    return
-  }
-
   var work = 0
   for index in reverse 0..min(@unswept, @entries.size) {
     if work >= @peak { return }
@@ -282,10 +277,6 @@ fn Memory.drop_all_but_a_few(edit self, horizon: u64) -> Bool {
   true
 }
 
-fn Memory.free_all_lapsed(edit self, horizon: u64) {
-  @entries.retain((_, entry) => not entry.has_lapsed(horizon))
-}
-
 fn Memory.free(edit self, index: Int) {
   proved require 0 <= index < @entries.size
 
@@ -303,6 +294,17 @@ fn Memory.free(edit self, index: Int) {
 inline fn Memory.is_sparse(self) -> Bool { @entries.size <= @peak / 4 }
 
 fn Memory.shrink(edit self) {
+  claim every connection: List<u8> { @entries.get(connection) == (old @entries).get(connection) }
+
+  // By itself, `shrink_to_fit` was measured to spend most of its time on fresh memory. It pauses
+  // for half as long once `retain` has removed something, so one entry is taken out and put back.
+  if not @entries.is_empty() {
+    last = @entries.size - 1
+    (connection, entry) = (copy @entries.key_at(last), @entries.value_at(last))
+    @entries.retain((other, _) => other != connection)
+    @entries[connection] = entry
+  }
+
   @entries.shrink_to_fit()
   @peak = @entries.size
 }

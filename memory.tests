@@ -80,7 +80,7 @@ test "with more left, each catch-up frees a little, until the room is back" {
   for _ in 0..60 {
     before = memory.entries.size
     memory.catch_up(11)
-    expect before - memory.entries.size <= 10 or before <= 640 / 3
+    expect before - memory.entries.size <= 10
   }
 
   expect memory.entries.size == 128 and memory.peak == 128 and memory.count(11) == 128

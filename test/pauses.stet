@@ -109,6 +109,16 @@ fn pause_when_some_stay(stays: fn(Int) -> Bool) -> Int {
   pause
 }
 
+// Three in four are closed, so nothing lapses, but there's room to give back.
+fn pause_when_most_are_closed() -> Int {
+  var balancer = flooded_on_pi(_ => true)
+  for i in 0..flood_size {
+    if i % 4 != 0 { balancer.close(client(i)) }
+  }
+
+  longest_pause(edit balancer)
+}
+
 // A change gives the time too, and by 120 those that didn't stay have ended.
 fn change_when_some_stay(stays: fn(Int) -> Bool) -> Int {
   var balancer = flooded_on_pi(stays)
@@ -133,6 +143,7 @@ fn main() {
   // These take up to about twice as long. Freeing them one by one takes over thirty times as long.
   limit = 6 * pause_when_all_end()
   expect_within(limit, "a call with ssh open", pause_when_ssh_stays)
+  expect_within(limit, "a call with most of them closed", pause_when_most_are_closed)
   expect_within(limit, "a call with every second one open", () => {
     pause_when_some_stay(i => i % 2 == 0)
   })
