@@ -38,7 +38,7 @@ fn main() {
 | `route(connection)` | Returns its machine. That's none if it isn't pinned and no machine has a weight. |
 | `update(machines, open)` | Changes membership or weights, or fails with `DuplicateName`. It returns the `moved_slots`, the `previous` table, and the connections that were `stranded` because their machine is gone. Those are now routed like new ones. |
 | `close(connection)` | Drops its pin, if it has one. |
-| `pin_count()`, `pinned_to(name)` | Count all the pins, or one machine's. |
+| `pin_count()`, `pinned_to(name)` | Count all the pins, or one machine's. A name that isn't listed has 0, so [check it](#before-you-unplug-a-machine). |
 | `slots` | Is the current `SlotTable`. |
 
 If you don't need pins, use a `SlotTable` by itself.
@@ -53,13 +53,23 @@ If you don't need pins, use a `SlotTable` by itself.
 | `size`, `machines` | Are its number of slots, and its machines in order of name. |
 
 - A weight is any u32, and only the ratios matter. The list of machines may be empty, or have up to `max_machines`, which is 2^31.
-- To drain a machine, give it a weight of 0. It keeps its connections and gets no new ones, and you can unplug it once `pinned_to(name)` is 0.
+- To drain a machine, give it a weight of 0. It keeps its connections and gets no new ones, and you can unplug it once `pinned_to(name)` is 0. **That's also 0 for a mistyped name,** so [check that it's listed](#before-you-unplug-a-machine).
 - The hash is XXH64 with fixed seeds, so balancers that are given the same machines and size build the same table. It isn't secret, so a client that picks its own port can pick its machine.
+- **A balancer behind another needs a different size, or names of its own.** If both have the same size, names and weights, they choose alike, so all that one machine passes on goes to a single worker. At the same size, even one name in common skews the spread. Give each level its own prime, such as 65,537 and 65,539, or share no name between levels. That goes for both kinds of balancer, and for a `SlotTable`.
 - Pins belong to one `Balancer`. Another one, or a new one after a restart, sends a pinned connection where the table says, and its `pinned_to` doesn't count it.
 - If your program says `must not panic`, Stet won't release it with this package. `must only panic explicitly` works.
 
+### Before you unplug a machine
+Names are compared byte for byte, and one that isn't listed has no connections. So while pi is busy, `pinned_to` is 0 for "Pi", and for "pi" with a newline after it. A `LearningBalancer`'s `is_safe_to_unplug` is true for them. A script that waits for either answer would unplug a busy board, so first check that the name is listed. This works on both kinds:
+
+```stet
+if not balancer.slots.machines.any(machine => machine.name == name) {
+  panic("no machine is named {name}")
+}
+```
+
 ## Without a list of connections
-Give a `LearningBalancer` every packet, with the time and whether it's its connection's first, as a TCP SYN is. Times and the idle limit are any u64, in a unit of your own.
+Give a `LearningBalancer` every packet, with the time and whether it's its connection's first, as a TCP SYN is. Times and the idle limit are any u64, in a unit of your own. **Take the times from a monotonic clock,** since [one wrong time stops the balancer's](#if-a-time-was-wrong).
 
 ```stet
 import home/slottable { LearningBalancer, Machine }
@@ -96,7 +106,7 @@ A packet opens its connection, unless it gets nobody. The connection is then ope
 | `close(connection)` | Ends the connection. |
 | `advance(time)` | Gives the time alone. The clock starts at 0, and in any call an earlier time counts as the latest one. |
 | `set_idle_limit(idle_limit, time)` | Changes the limit from that time on, as below. It's never refused, and never changes the table. |
-| `is_safe_to_unplug(name)` | Is true for a name that isn't listed, and for a machine that has no open connection and hasn't recently owned a slot. It's false for one that has a slot or an open connection. After a yes, nothing goes to the machine until a change gives it a slot. |
+| `is_safe_to_unplug(name)` | Is true for a name that isn't listed, **even a [mistyped one](#before-you-unplug-a-machine),** and for a machine that has no open connection and hasn't recently owned a slot. It's false for one that has a slot or an open connection. After a yes, nothing goes to the machine until a change gives it a slot. |
 | `remembered_count()` | Counts the connections that it remembers, as of the latest time. They're all open, and either the table would send them elsewhere or their slot recently changed hands. |
 | `slots`, `now`, `idle_limit` | Are the current `SlotTable`, the latest time and the limit. |
 
@@ -132,6 +142,13 @@ fn main() {
 - A lower limit at once ends the connections that have been silent for longer. So it can lower `remembered_count`, and make a drained machine safe.
 - A higher limit brings nothing back. A connection that has ended stays ended, and a machine that was safe stays safe.
 - Setting the limit that it already has is the same as `advance`.
+
+### If a time was wrong
+The balancer's clock never goes back. One time that's far ahead ends the open connections, and the clock then stands still until your times pass it. **Meanwhile nothing lapses, even with a limit of 0.** So a drain doesn't finish, and remembered connections pile up unless you close them.
+
+Use a clock that can't be set, such as the time since your program started by `Clock.monotonic()`. Don't use the date, which may jump when a board corrects it, or a time that came in a packet.
+
+You can tell that it has happened when `balancer.now` is ahead of your clock. Work out `gap = balancer.now - time` once, and add that to every time that you give from then on. Silence then counts again, and the connections that have opened since keep their machines. Those that ended stay ended. If the wrong time was so near the largest u64 that the sum wouldn't fit, build a new balancer, which may move the open connections.
 
 ## Speed
 These times are for the default size, on one core of a shared x86-64 machine.
@@ -185,7 +202,7 @@ Every call:
 The proofs stop at these:
 - They can't tell whether you gave a `Balancer`'s `update` every open connection. One that you left out may move, isn't reported as stranded and isn't counted by `pinned_to`.
 - They show that a `LearningBalancer` never ends a connection too early. That it ends one on time is only tested, and so is the number that `remembered_count` gives.
-- They take your word for the time, and for which packets are first. One time that's far ahead ends the open connections, and a repeated first packet may move its connection.
+- They take your word for the time, and for which packets are first. One time that's far ahead ends the open connections and [stops the clock](#if-a-time-was-wrong), and a repeated first packet may move its connection.
 - They say nothing about how long a call takes, or about running out of memory.
 - They take the claims of Stet's own libraries as given. XXH64 means the specification in its `xxh` package.
 

@@ -133,3 +133,11 @@ fn expect_homes(balancer: Balancer, homes: Map<List<u8>, Text>) {
     expect balancer.pinned_to(board.name) == displaced.count((_, home) => home == board.name)
   }
 }
+
+test "a mistyped name has no pins, and only the list shows that it's wrong" {
+  var balancer = Balancer.new(cluster([("pi", 1)]), 31)
+  _ = balancer.update_with_all_open(cluster([("pi", 0), ("rock", 1)]))
+  name = each("pi", "Pi", "pi\n")
+  expect balancer.pinned_to(name) == if name == "pi" { clients.size } else { 0 }
+  expect balancer.slots.machines.any(machine => machine.name == name) == (name == "pi")
+}

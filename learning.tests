@@ -348,3 +348,36 @@ test "with nothing remembered and no recent change, one packet settles it, whate
     }
   }
 }
+
+test "after one wrong time, nothing lapses until a later one is given" {
+  var balancer = only_pi()
+  expect balancer.first("ssh", 0) == "pi"
+  balancer.advance(1_000_000_000)
+  balancer.change_to([("pi", 0), ("rock", 1)], 60)
+  balancer.set_idle_limit(0, 2_000_000)
+  expect balancer.now == 1_000_000_000 and not balancer.is_safe_to_unplug("pi")
+  balancer.advance(1_000_000_001)
+  expect balancer.is_safe_to_unplug("pi")
+}
+
+test "adding the gap to later times starts the clock again, and keeps what has opened since" {
+  var balancer = only_pi()
+  balancer.advance(1_000_000_000)
+  expect balancer.first("ssh", 55) == "pi"
+  balancer.change_to([("pi", 0), ("rock", 1)], 60)
+
+  gap = balancer.now - 70
+  expect balancer.later("ssh", 170 + gap) == "pi"
+  expect balancer.remembered_at(270 + gap) == 1 and not balancer.is_safe_to_unplug("pi")
+  expect balancer.remembered_at(271 + gap) == 0 and balancer.is_safe_to_unplug("pi")
+}
+
+test "a mistyped name is called safe, and only the list shows that it's wrong" {
+  var balancer = only_pi()
+  expect balancer.first("ssh", 0) == "pi"
+  balancer.change_to([("pi", 0), ("rock", 1)], 1)
+  expect balancer.later("ssh", 2) == "pi"
+  name = each("pi", "Pi", "pi\n")
+  expect balancer.is_safe_to_unplug(name) == (name != "pi")
+  expect balancer.slots.machines.any(machine => machine.name == name) == (name == "pi")
+}

@@ -98,3 +98,24 @@ test "unplugging a machine moves its own slots, and under 2% of the table beside
   moved = before.moved_slots(SlotTable.new(machines, 5003))
   expect 0 <= moved.size - before.slot_count(unplugged.name) < 100
 }
+
+fn equal_table(names: [Str], size: Int) -> SlotTable {
+  SlotTable.new(cluster(names.map(name => (name, u32(1)))), size)
+}
+
+fn spread(connections: [Text], slots: SlotTable) -> List<Int> {
+  slots.machines.map(machine => connections.count(client => slots.choose(client) == machine))
+}
+
+test "a table behind another only spreads evenly if it has another size, or none of its names" {
+  front = equal_table(["0", "1", "2", "3"], default_size)
+  passed_on =
+    List.filled_by(40_000, i => "c{i}").filter(client => front.choose(client)?.name == "0")
+  expect spread(passed_on, equal_table(["0", "1", "2", "3"], default_size)) == [9974, 0, 0, 0]
+  expect spread(passed_on, equal_table(["0", "a", "b", "c"], default_size))
+    == [5646, 1480, 1381, 1467]
+
+  expect spread(passed_on, equal_table(["0", "1", "2", "3"], 65_539)) == [2523, 2377, 2595, 2479]
+  expect spread(passed_on, equal_table(["w0", "w1", "w2", "w3"], default_size))
+    == [2430, 2561, 2537, 2446]
+}
