@@ -14,7 +14,8 @@ None about the spec. REVIEWS.md has some choices for the owner.
 5. The report of a change has every slot that changed hands, and no other.
 6. A `Balancer` pins only open connections that would otherwise go to the wrong machine. A
    `LearningBalancer` remembers only open ones that the table would send elsewhere, or whose slot
-   recently changed hands. The rest don't pile up in memory, even if I only ever send packets.
+   recently changed hands. The rest don't pile up in memory, whether I only send packets or only
+   give the time.
 7. Once `pinned_to` is 0 for a machine whose weight is 0, I can unplug it and strand nothing.
    Unplugging a machine that a `LearningBalancer` calls safe moves no open connection, and nothing
    goes to it until a change gives it a slot.
@@ -22,14 +23,17 @@ None about the spec. REVIEWS.md has some choices for the owner.
 9. Every call finishes, and panics only for one of the mistakes that README.md lists.
 10. A refused change changes nothing, not even a `LearningBalancer`'s clock.
 11. No ordinary packet goes through all that's remembered. With nothing remembered and no recent
-    change, a packet costs about what a `Balancer`'s does, and allocates nothing.
+    change, a packet costs about what a `Balancer`'s does, and allocates nothing, whatever came
+    before. Only the first may take longer, to drop what has ended.
 12. Setting a `LearningBalancer`'s idle limit never changes the table, and is never refused. Setting
     the limit that it already has is the same as giving the time alone.
 13. The old idle limit applies up to the time when I set a new one. From then on the new one applies
     to every open connection, counting from its last packet, and says what "recently" means.
+14. Setting the limit or giving the time never pauses for much longer than it does when every
+    remembered connection ends at once, however many stay open, and whichever they are.
 
 ## Other rules that a user would notice
-- Names are compared byte for byte, so "Pi" and "pi" are two machines. Any text is a name.
+- Any text is a name.
 - Slots left over from rounding shares down go to the largest fractions, and in a tie to the name
   that sorts first.
 - A machine whose exact share is less than one slot may get none.

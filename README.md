@@ -164,11 +164,13 @@ With everything in the cache, bench/main.stet measures about 10 ns for a `route`
 
 bench/learning_day.stet plays the same day on a `LearningBalancer`, with an idle limit that spans five changes. It takes about 20 s, which is twice as long, and the balancer takes 10 MB. (The benchmark takes 22 MB, of which 12 MB stands in for the network, and a forwarder wouldn't keep that.) It remembers 37,000 connections on average, and 72,000 at most. An update takes 4 ms, and a packet about 100 ns.
 
-- With nothing remembered and no recent change, a packet takes as long as a `Balancer`'s `route` with no pins, and allocates nothing. After a 17th machine has joined, it takes about twice that.
+- With nothing remembered and no recent change, a packet takes as long as a `Balancer`'s `route` with no pins, and allocates nothing, however the last connection went. The only catch-up is the first such packet, which drops those that have ended, in 3 to 10 ms for a million. After a 17th machine has joined, a packet takes about twice the usual time.
 - A remembered connection takes 80 to 130 bytes. A slot takes one byte more while any is held, or four with many machines or recent changes, and five during an update.
-- A packet checks at most two remembered connections, and frees those that are no longer needed. So when many end and a few don't, packets take some 170 ns until they have caught up. A rare packet takes longer, when the Map that holds them is resized, or dropped because none is needed. With a million connections that's up to 10 ms.
+- An ordinary packet frees at most two connections that have ended. So when many end and some don't, packets take some 250 ns until they have caught up. A rare packet takes longer, when the Map that holds them is resized, or dropped because hardly any are left. With a million connections that's 3 to 15 ms, and the longer times come after many have been closed and opened again.
+- With a million remembered, a change takes 15 to 40 ms, or about 100 ms after many have been closed and opened again. One that leaves no need to remember them, such as unplugging their machine, takes 70 to 250 ms.
 - `remembered_count` looks at every remembered connection, and so may `is_safe_to_unplug` for a machine with no slot. That takes 2 ms for a million.
-- `set_idle_limit` takes about 15 ns however many are remembered, and then frees what it can, as `advance` does. After a flood of 4.8 million connections in 400 MB, a lower limit that ended them all gave their room back in 75 ms. When it left a thousand of them open, the room came back over the next 5 million packets.
+- `advance` and `set_idle_limit` take 5 to 50 ns with nothing to free, and never pause for much more than twice as long as when every remembered connection ends at once. After a flood of 4.8 million connections in 400 MB, that takes about 15 ms, and the longest call took 35 ms, whichever of them stayed open. For a million, it's 3 to 15 ms.
+- If under one in 64 of a flood stay open, a call or two gives back the room of the rest. If more do, it takes up to about 70 calls, or a packet or two for each connection in the flood. If only a small share has ended, each call or packet just checks one more. The Map keeps its size for reuse until it's three quarters empty.
 
 ## What's proved
 The table:
@@ -213,10 +215,11 @@ The proofs stop at these:
 - That few pins go in the Map, where they take more room.
 - That a `LearningBalancer` forgets a connection once you close it, or it has been silent for too long. That includes keeping a true record of its last packet through an update.
 - That it remembers a connection only if the table would send it elsewhere or its slot recently changed hands, and frees the room of the rest.
+- How long it pauses after a flood, which test/pauses.stet compares with a flood that ends all at once. That with nothing remembered and no recent change, one packet finishes the freeing, and allocates nothing.
 - That it calls a drained machine safe as soon as it should, even when the limit is lowered.
 - That a later packet of a connection that isn't open goes to the table's choice, or to a recent owner of its slot.
 
-The whole `Balancer` is also compared with a plain one that keeps its pins in a Map, and a `LearningBalancer` is judged by a referee that tracks every connection. That its packets allocate nothing, with nothing remembered and no recent change, was only measured by hand.
+The whole `Balancer` is also compared with a plain one that keeps its pins in a Map, and a `LearningBalancer` is judged by a referee that tracks every connection.
 
 ## What's checked at run time
 Three mistakes panic: asking `owner` for a slot that's outside the table, giving `moved_slots` a table of another size, and listing more than `max_machines` machines.

@@ -60,7 +60,8 @@ Connections that are made to collide in the learning balancer's Map weren't trie
 
 ### For the owner to decide
 The rules allow each of these. Each starts with pi alone, and "drain" changes to pi 0 and rock 1.
-The limit is 100, except in the last.
+The limit is 100, except in the last. The owner has since settled two: README.md warns of the second,
+and the calls in the last now do a bounded amount of freeing.
 
 1. **Should a stranger be able to keep a drain from finishing?** Drain at 0. At 100, a later packet
    of a connection that never sent a first one goes to pi. If it sends one every 100, pi still isn't
@@ -90,7 +91,9 @@ The limit is 100, except in the last.
    that README.md gives for this call is 75 ms.
 
 ## 2027-01-09: a second look, where the last review didn't go
-It found one small bug, which is in speed. It found no wrong answer, panic or hang.
+It found one small bug, which is in speed. It found no wrong answer, panic or hang. The bug has since
+been fixed, and the owner has settled all three questions by having README.md give the warnings and
+the times.
 
 ### The bug: packets can be slow with nothing remembered and no recent change
 **Input.** Start a `LearningBalancer` with pi alone, the default size and a limit of 100.
