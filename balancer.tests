@@ -65,6 +65,17 @@ test "the last machine can be unplugged, and plugged in again" {
   expect routes(balancer) == before
 }
 
+test "a connection that's listed twice is pinned once, but is reported twice if it's stranded" {
+  open = ["ssh".bytes, "ssh".bytes]
+  var balancer = Balancer.new(cluster([("pi", 1)]))
+  _ = balancer.update(cluster([("pi", 0), ("rock", 1)]), open)
+  expect balancer.pin_count() == 1 and balancer.route("ssh")?.name == "pi"
+
+  change = balancer.update(cluster([("rock", 1)]), open)
+  expect change.stranded == open.map(connection => copy connection)
+  expect balancer.pin_count() == 0 and balancer.route("ssh")?.name == "rock"
+}
+
 test "an update that's refused changes nothing" {
   var balancer = Balancer.new(pair, 31)
   before = routes(balancer)

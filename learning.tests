@@ -381,3 +381,53 @@ test "a mistyped name is called safe, and only the list shows that it's wrong" {
   expect balancer.is_safe_to_unplug(name) == (name != "pi")
   expect balancer.slots.machines.any(machine => machine.name == name) == (name == "pi")
 }
+
+fn LearningBalancer.drain_pi(edit self, time: u64) { @change_to([("pi", 0), ("rock", 1)], time) }
+
+test "a connection that never sent a first packet can keep a drain from finishing" {
+  var balancer = only_pi()
+  balancer.drain_pi(0)
+  expect balancer.later("ssh", 100) == "pi" and balancer.later("ssh", 200) == "pi"
+  balancer.advance(300)
+  expect not balancer.is_safe_to_unplug("pi")
+  balancer.advance(301)
+  expect balancer.is_safe_to_unplug("pi")
+}
+
+test "a closed connection's packet opens it again while its slot is held, and then goes elsewhere" {
+  var balancer = only_pi()
+  expect balancer.first("ssh", 0) == "pi"
+  balancer.drain_pi(0)
+  expect balancer.later("ssh", 100) == "pi"
+  balancer.close("ssh")
+  expect balancer.remembered_count() == 0
+  expect balancer.later("ssh", 100) == "pi" and balancer.remembered_count() == 1
+
+  balancer.advance(150)
+  balancer.close("ssh")
+  expect balancer.later("ssh", 150) == "rock" and balancer.remembered_count() == 0
+  expect balancer.is_safe_to_unplug("pi")
+}
+
+test "a higher limit holds a slot for longer, even for a connection that has ended" {
+  var balancer = only_pi()
+  expect balancer.first("ssh", 0) == "pi"
+  balancer.drain_pi(90)
+  balancer.set_idle_limit(1000, 150)
+  (time, home) = each((1090, "pi"), (1091, "rock"))
+  expect balancer.later("ssh", u64(time)) == home
+}
+
+test "a change to no machines ends a connection, even if its machine is soon listed again" {
+  var balancer = only_pi()
+  expect balancer.first("ssh", 0) == "pi"
+  balancer.change_to([], 10)
+  balancer.drain_pi(20)
+  expect balancer.is_safe_to_unplug("pi") and balancer.later("ssh", 30) == "rock"
+}
+
+test "a machine whose weight is too small for a slot is safe to unplug" {
+  balancer = LearningBalancer.new(cluster([("pi", 1), ("rock", 200_000)]), 100)
+  expect balancer.slots.slot_count("pi") == 0 and balancer.slots.slot_count("rock") == 65_537
+  expect balancer.is_safe_to_unplug("pi")
+}

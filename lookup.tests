@@ -103,6 +103,14 @@ fn equal_table(names: [Str], size: Int) -> SlotTable {
   SlotTable.new(cluster(names.map(name => (name, u32(1)))), size)
 }
 
+// "pi0" and "web02" have the same stride, as one pair of names in 65,536 does.
+test "a rare pair of names makes many slots move needlessly" {
+  (partner, moved) = each(("web02", 36_551), ("web01", 21_855))
+  before = equal_table(["pi0", partner], default_size)
+  after = equal_table(["pi0", partner, "zero"], default_size)
+  expect after.slot_count("zero") == 21_845 and before.moved_slots(after).size == moved
+}
+
 fn spread(connections: [Text], slots: SlotTable) -> List<Int> {
   slots.machines.map(machine => connections.count(client => slots.choose(client) == machine))
 }
