@@ -304,7 +304,7 @@ test "the room comes back whichever connections stay, by packets or by the time 
   open = stays.count(is_busy => is_busy)
   expect balancer.remembered_count() == open
   expect balancer.memory.entries.size <= 2 * open
-  expect balancer.memory.peak <= 4 * balancer.memory.entries.size
+  expect balancer.memory.sweeper.peak <= 4 * balancer.memory.entries.size
 }
 
 type Client = u8 where it < 3
