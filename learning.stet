@@ -147,7 +147,10 @@ fn LearningBalancer.learn(edit self, connection: [u8], slot: Int, is_first: Bool
   owner = @slots.owner_position(slot)
   if not @watched.has(slot) { return owner }
 
-  if not is_first and @memory.renew(connection, @now, @horizon()) is some(home) { return home }
+  if not is_first {
+    home = @memory.renew(connection, @now, @horizon())
+    if home is not none { return home }
+  }
 
   // This packet may add an entry, and one sweep for each would never gain on them.
   @sweep()
@@ -239,7 +242,8 @@ pub fn LearningBalancer.set_idle_limit(edit self, idle_limit: u64, time: u64) {
   @advance(time)
 }
 
-// Frees a little of what has lapsed.
+// Frees some of what has lapsed. That's usually one entry at most, but it may be all the holds, or
+// all the entries. freeing.stet says when.
 inline fn LearningBalancer.sweep(edit self) {
   claim @acts_like(old self)
 
