@@ -1,14 +1,25 @@
-test "each sweep frees at most one entry, and in the end all the room" {
+// A new Memory's first guess at a survivor is its first entry.
+test "while it knows of a survivor, each sweep frees one entry" {
   var memory = crowd(50, 10)
   memory.put("client0", seen_at(11))
   for left in reverse 1..50 {
     memory.sweep(11)
     expect memory.entries.size == left
   }
+}
 
-  memory.remove("client0")
-  expect not memory.is_freed()
+test "a sweep that finds no survivor in its sample drops the crowd, and keeps the few" {
+  var memory = crowd(5000, 10)
+  memory.put("client2500", seen_at(11))
   memory.sweep(11)
+  expect memory.entries.size == 1 and memory.entries.get("client2500") == seen_at(11)
+}
+
+test "once the last entry is removed, one sweep gives back the room" {
+  var memory = crowd(50, 10)
+  for i in 0..50 { memory.remove("client{i}") }
+  expect not memory.is_freed()
+  memory.sweep(10)
   expect memory.is_freed()
 }
 
@@ -51,7 +62,7 @@ test "catching up drops a crowd at once if only a few of it are left" {
   expect memory.entries.size == 10 and memory.sweeper.peak == 10 and memory.count(11) == 10
 }
 
-test "with more left, each catch-up frees a little, until the room is back" {
+test "with more left, each catch-up frees at most a 64th of the crowd, until the room is back" {
   var memory = crowd(640, 10)
   for i in 0..128 { memory.put("client{i * 5}", seen_at(11)) }
   for _ in 0..60 {
