@@ -1,4 +1,5 @@
-// Works out, for an update, which open connections need a pin and which are stranded.
+// Works out, for an update, which open connections need a pin and which are stranded. The rest are
+// "settled": the new table suits them, so there's nothing to do for them.
 
 part of balancer
 

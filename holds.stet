@@ -7,15 +7,15 @@
 // A `horizon` is the earliest time that still counts as recent.
 import bitset { BitSet }
 
+import ./indexes { SlotIndexes }
 import ./lookup { SlotTable }
-import ./owners { Owners }
 
 // The slot's connections that aren't remembered are on the machine at this position in the table's
 // list, and none of them has sent a packet after `since`.
 pub data Hold { position: Int, since: u64 }
 
 // Slots share a few distinct holds, so a slot usually takes one byte, which is an index in those.
-pub type Holds { distinct: List<Hold?>, indexes: Owners, latest: u64 }
+pub type Holds { distinct: List<Hold?>, indexes: SlotIndexes, latest: u64 }
   claim every index, found in @distinct {
     found is none or @indexes.list().any(used => used == index)
   }
@@ -27,7 +27,7 @@ pub type Holds { distinct: List<Hold?>, indexes: Owners, latest: u64 }
 pub fn Holds.empty() -> Holds {
   claim result.is_empty()
 
-  Holds { distinct: [], indexes: Owners.empty(), latest: 0 }
+  Holds { distinct: [], indexes: SlotIndexes.empty(), latest: 0 }
 }
 
 // Returns the holds for a change from `before` to `next`. `new_positions` says where each of the
@@ -45,7 +45,7 @@ pub fn Holds.after_change(
   claim every slot: Int {
     result.stored(slot)
       == if 0 <= slot < next.size {
-        carried_over(@standing(slot, before, now, horizon), slot, next, new_positions)
+        hold_after_change(@standing(slot, before, now, horizon), slot, next, new_positions)
       } else {
         none
       }
@@ -60,15 +60,19 @@ pub fn Holds.after_change(
     invariant every index in 1..numbered.size { indexes.any(used => used == index) }
     invariant every earlier, index in indexes {
       index < numbered.size
-        and numbered.keys()[index]
-          == carried_over(@standing(earlier, before, now, horizon), earlier, next, new_positions)
+        and numbered.keys()[index] == hold_after_change(
+          @standing(earlier, before, now, horizon),
+          earlier,
+          next,
+          new_positions,
+        )
     }
 
     invariant every found, _ in numbered {
       if found is some(held) { latest is some(time) and held.since <= time }
     }
 
-    hold = carried_over(@standing(slot, before, now, horizon), slot, next, new_positions)
+    hold = hold_after_change(@standing(slot, before, now, horizon), slot, next, new_positions)
     if hold is some(held) {
       latest = max(latest else 0, held.since)
       indexes.push(u32(numbered.position_or_insert(hold, true)))
@@ -78,7 +82,7 @@ pub fn Holds.after_change(
   }
 
   since = latest else return Holds.empty()
-  Holds { distinct: numbered.keys(), indexes: Owners.of(indexes), latest: since }
+  Holds { distinct: numbered.keys(), indexes: SlotIndexes.of(indexes), latest: since }
 }
 
 // Where a slot's unremembered connections are. A second change doesn't renew a hold, since every
@@ -87,8 +91,8 @@ pub inline fn Holds.standing(self, slot: Int, slots: SlotTable, now: u64, horizo
   @get(slot, horizon) else Hold { position: try slots.owner_position(slot), since: now }
 }
 
-// There's nothing to hold if the machine is left out, or if it has the slot.
-pub inline fn carried_over(
+// Returns a slot's hold after a change. There's none if the machine is left out, or has the slot.
+pub inline fn hold_after_change(
   standing: Hold?,
   slot: Int,
   next: SlotTable,

@@ -27,8 +27,9 @@ pub type LearningBalancer {
   memory: Memory = Memory.empty(),
   // The slots that had a hold or an entry after the last change. No other slot can get one.
   watched: BitSet = BitSet.new(),
-  // Whether there's no hold or entry left, even one that has lapsed.
-  is_settled: Bool = true,
+  // Whether there's no hold or entry left, even one that has lapsed. A packet then only reads the
+  // table.
+  is_all_freed: Bool = true,
 }
   claim @cutoff <= @now
   claim @answers.size == @slots.machines.size
@@ -41,7 +42,7 @@ pub type LearningBalancer {
     @watched.has(slot_in(@slots, connection))
       and is_sound(entry, slot_in(@slots, connection), @slots, @holds)
   }
-  claim if @is_settled { @holds.is_empty() and @memory.entries.is_empty() }
+  claim if @is_all_freed { @holds.is_empty() and @memory.entries.is_empty() }
 
 // What an update did.
 pub data TableChange {
@@ -112,7 +113,7 @@ pub inline fn LearningBalancer.route(
   @now = max(@now, time)
   proof time_moves_nothing(before, self)
   slot = @slots.slot_of(connection)
-  position = if @is_settled {
+  position = if @is_all_freed {
     @slots.owner_position(slot)
   } else {
     @learn(connection, slot, is_first)
@@ -179,7 +180,7 @@ pub fn LearningBalancer.close(edit self, connection: [u8]) {
   claim never panics
   claim terminates
 
-  if not @is_settled and @watched.has(@slots.slot_of(connection)) { @memory.remove(connection) }
+  if not @is_all_freed and @watched.has(@slots.slot_of(connection)) { @memory.remove(connection) }
 }
 
 // Gives the time, when there's no packet or change to carry it.
@@ -249,7 +250,7 @@ inline fn LearningBalancer.sweep(edit self) {
 
   @holds.sweep(@horizon())
   @memory.sweep(@horizon())
-  @is_settled = @holds.is_empty() and @memory.is_freed()
+  @is_all_freed = @holds.is_empty() and @memory.is_freed()
 }
 
 // Changes to a new list of the machines that are available. A connection whose machine is left out
@@ -289,13 +290,13 @@ pub fn LearningBalancer.update(edit self, machines: [Machine], time: u64) -> Tab
   spec before = self
   new_positions = roster.positions_in(@slots.machines, next.machines)
   holds = @holds.after_change(@slots, next, new_positions, @now, @horizon())
-  @memory.carry_over(next, new_positions, holds, @horizon())
+  @memory.apply_change(next, new_positions, holds, @horizon())
 
   @watched = holds.held_slots(next.size)
   for connection, _ in @memory.entries { @watched.add(next.slot_of(connection)) }
 
   moved_slots = @slots.moved_slots(next)
-  @is_settled = holds.is_empty() and @memory.is_freed()
+  @is_all_freed = holds.is_empty() and @memory.is_freed()
   @answers = answers_for(next)
   @holds = holds
   previous = replace(edit @slots, next)
@@ -361,7 +362,8 @@ pub spec fn LearningBalancer.keeps(self, visit: Visit) -> Bool {
     and @slots.machine_at(found.position)?.name == visit.home
 }
 
-// Whether a connection is on the machine that it had, or on the table's choice if it can't be.
+// Whether a connection is on the machine that it had, or on the table's choice if it can't be. This
+// is the rule of `Balancer.carries_over`, for a balancer that has no list of connections.
 pub spec fn LearningBalancer.carries_over(self, visit: Visit) -> Bool {
   if @slots.machines.any(machine => machine.name == visit.home) { return @keeps(visit) }
   heir = @slots.machine_at(@slots.chosen_position(visit.connection)) else return true

@@ -360,7 +360,7 @@ test "entries don't pile up when nothing but packets follows a change" {
   for time in 0..12_000 { _ = balancer.later("client{time}", u64(time)) }
   expect balancer.memory.entries.size < 5000
   for time in 12_000..16_000 { _ = balancer.later("client{time}", u64(time)) }
-  expect balancer.is_settled and balancer.memory.entries.is_empty()
+  expect balancer.is_all_freed and balancer.memory.entries.is_empty()
 }
 
 // The sweep knows that `a` is left, since it's the first entry.
@@ -386,16 +386,16 @@ test "once the last open connection is closed, giving the time frees all that ha
   var balancer = with_a_among_an_ended_crowd()
   expect balancer.later(b, 111) == "rock"
   balancer.close(a)
-  expect not balancer.is_settled
+  expect not balancer.is_all_freed
   balancer.advance(111)
-  expect balancer.is_settled
+  expect balancer.is_all_freed
 }
 
-test "one packet settles it when the last change and every entry have lapsed" {
+test "one packet frees everything once the last change and every entry have lapsed" {
   var balancer = only_pi()
   balancer.add_rock(10)
   for i in 0..1000 { _ = balancer.first("client{i}", 100) }
-  expect balancer.later(a, 111) == "rock" and balancer.is_settled
+  expect balancer.later(a, 111) == "rock" and balancer.is_all_freed
 }
 
 // Of a thousand clients on pi, those below `busy` have sent a packet at 50, as `a` has.
@@ -467,8 +467,8 @@ type Event =
   | set_limit(Ticks)
   | change(Weight, Weight)
 
-// A settled balancer's packet only reads the table, as plain routing does.
-test "with nothing remembered and no recent change, one packet settles it, whatever came before" (
+// Once all is freed, a packet only reads the table, as plain routing does.
+test "with nothing remembered and no recent change, one packet frees all, whatever came before" (
   events: List<Event>,
 ) {
   var balancer = LearningBalancer.new(cluster([("pi", 1)]), 5, size: 3)
@@ -492,7 +492,7 @@ test "with nothing remembered and no recent change, one packet settles it, whate
       var idle = LearningBalancer { ..balancer, now: time }
       if idle.remembered_count() > 0 or time - changed_at <= idle.idle_limit { continue }
       allocated = sim.bytes_allocated(() => _ = idle.route(a, time, is_first: true))
-      expect idle.is_settled and allocated == 0
+      expect idle.is_all_freed and allocated == 0
     }
   }
 }

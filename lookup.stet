@@ -1,6 +1,6 @@
 // The flat table that says which machine gets a new connection.
 import ./hashing
-import ./owners { Owners }
+import ./indexes { SlotIndexes }
 import ./roster { DuplicateName, Machine }
 import ./shares { SlotCount }
 import ./turns { Preference }
@@ -13,7 +13,7 @@ pub const default_size = 65_537
 pub type SlotTable {
   pub readonly size: SlotCount,
   pub readonly machines: List<Machine>,
-  owners: Owners,
+  owners: SlotIndexes,
   // How many slots each of `machines` has.
   quotas: List<Int>,
 }
@@ -80,12 +80,14 @@ fn build(take machines: List<Machine>, size: SlotCount) -> SlotTable {
 
   weights = machines.map(machine => machine.weight)
   if weights.all(weight => weight == 0) {
-    return SlotTable { size, machines, owners: Owners.of([]), quotas: List.filled(weights.size, 0) }
+    owners = SlotIndexes.of([])
+    return SlotTable { size, machines, owners, quotas: List.filled(weights.size, 0) }
   }
 
   quotas = shares.apportion(size, weights)
   preferences = machines.map(machine => Preference.of(machine.name, size))
-  SlotTable { size, machines, owners: Owners.of(turns.fill(size, quotas, preferences)), quotas }
+  owners = SlotIndexes.of(turns.fill(size, quotas, preferences))
+  SlotTable { size, machines, owners, quotas }
 }
 
 // Returns the machine for a new connection, or none if no machine has a weight. A connection is any

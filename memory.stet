@@ -76,7 +76,7 @@ pub fn Memory.remove(edit self, connection: [u8]) {
 
 // Brings the entries into line with a new table and its holds. `new_positions` says where each of
 // the old machines is in the new list. Building a second Map would double the memory that's needed.
-pub fn Memory.carry_over(
+pub fn Memory.apply_change(
   edit self,
   next: SlotTable,
   new_positions: [Int?],
@@ -87,7 +87,7 @@ pub fn Memory.carry_over(
 
   claim every connection: List<u8> {
     @entries.get(connection) == match (old @entries).get(connection) {
-      some(entry) => carried_over(connection, entry, next, new_positions, holds, horizon)
+      some(entry) => entry_after_change(connection, entry, next, new_positions, holds, horizon)
       none => none
     }
   }
@@ -104,14 +104,14 @@ pub fn Memory.carry_over(
         some(at) => if at < index {
           start.value_at(at)
         } else {
-          carried_over(connection, start.value_at(at), next, new_positions, holds, horizon)
+          entry_after_change(connection, start.value_at(at), next, new_positions, holds, horizon)
         }
         none => none
       }
     }
 
     key = @entries.key_at(index)
-    match carried_over(key, @entries.value_at(index), next, new_positions, holds, horizon) {
+    match entry_after_change(key, @entries.value_at(index), next, new_positions, holds, horizon) {
       some(kept) => {
         @entries.value_at(index) = kept
         @sweeper.note_time(kept)
@@ -122,7 +122,7 @@ pub fn Memory.carry_over(
 }
 
 // Returns what an entry becomes in a change.
-pub inline fn carried_over(
+pub inline fn entry_after_change(
   connection: [u8],
   entry: Entry,
   next: SlotTable,

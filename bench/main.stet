@@ -11,8 +11,8 @@ fn main() {
   connections = List.filled_by(100_000, i => concat([u64(i).le_bytes(), "12345"]))
   open = connections.map(connection => connection[..])
 
-  settled = Balancer.new(boards(16))
-  var grown = copy settled
+  unchanged = Balancer.new(boards(16))
+  var grown = copy unchanged
   change = grown.update(boards(17), open)
   Console.print("A 17th machine takes {grown.slots.slot_count("board16")} slots.")
   Console.print("That moves {change.moved_slots.size}, and pins {grown.pin_count()} connections.")
@@ -25,8 +25,8 @@ fn main() {
   few = timing.inputs([boards(17)])
   many = timing.inputs([boards(1000)])
   report = timing.run((edit bench) => {
-    bench.time("choose", lookups, connection => settled.slots.choose(connection)?.weight)
-    bench.time("route, no pins", lookups, connection => settled.route(connection)?.weight)
+    bench.time("choose", lookups, connection => unchanged.slots.choose(connection)?.weight)
+    bench.time("route, no pins", lookups, connection => unchanged.route(connection)?.weight)
     bench.time("route, with pins", lookups, connection => grown.route(connection)?.weight)
     bench.time(
       "packet, no change",
@@ -41,7 +41,7 @@ fn main() {
     bench.time("build, 17 machines", few, machines => SlotTable.new(machines))
     bench.time("build, 1000 machines", many, machines => SlotTable.new(machines))
     bench.time("update, 100,000 open", few, machines => {
-      var balancer = copy settled
+      var balancer = copy unchanged
       balancer.update(machines, open)
     })
   })

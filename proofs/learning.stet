@@ -61,7 +61,7 @@ spec fn is_successor(before: LearningBalancer, after: LearningBalancer, position
       roster.is_position(positions[i], after.slots.machines, machine.name)
     })
     and (every slot in 0..after.slots.size {
-      after.holds.stored(slot) == holds.carried_over(
+      after.holds.stored(slot) == holds.hold_after_change(
         before.holds.standing(slot, before.slots, before.now, horizon),
         slot,
         after.slots,
@@ -71,7 +71,7 @@ spec fn is_successor(before: LearningBalancer, after: LearningBalancer, position
     and every connection: List<u8> {
       after.memory.entries.get(connection) == match before.memory.entries.get(connection) {
         some(entry) =>
-          memory.carried_over(connection, entry, after.slots, positions, after.holds, horizon)
+          memory.entry_after_change(connection, entry, after.slots, positions, after.holds, horizon)
         none => none
       }
     }
