@@ -10,9 +10,13 @@ import bitset { BitSet }
 import ./indexes { SlotIndexes }
 import ./lookup { SlotTable }
 
-// The slot's connections that aren't remembered are on the machine at this position in the table's
-// list, and none of them has sent a packet after `since`.
+// A slot is kept for a former owner, which is at this position in the table's list. The slot's
+// connections that aren't remembered are on it, and none of them has sent a packet after `since`.
 pub data Hold { position: Int, since: u64 }
+
+// Where a connection is, whether or not its slot is held. It's on the machine at this position, and
+// has sent no packet after `silent_since`.
+pub data Whereabouts { position: Int, silent_since: u64 }
 
 // Slots share a few distinct holds, so a slot usually takes one byte, which is an index in those.
 pub type Holds { distinct: List<Hold?>, indexes: SlotIndexes, latest: u64 }
@@ -45,7 +49,7 @@ pub fn Holds.after_change(
   claim every slot: Int {
     result.stored(slot)
       == if 0 <= slot < next.size {
-        hold_after_change(@standing(slot, before, now, horizon), slot, next, new_positions)
+        hold_after_change(@whereabouts(slot, before, now, horizon), slot, next, new_positions)
       } else {
         none
       }
@@ -61,7 +65,7 @@ pub fn Holds.after_change(
     invariant every earlier, index in indexes {
       index < numbered.size
         and numbered.keys()[index] == hold_after_change(
-          @standing(earlier, before, now, horizon),
+          @whereabouts(earlier, before, now, horizon),
           earlier,
           next,
           new_positions,
@@ -72,7 +76,7 @@ pub fn Holds.after_change(
       if found is some(held) { latest is some(time) and held.since <= time }
     }
 
-    hold = hold_after_change(@standing(slot, before, now, horizon), slot, next, new_positions)
+    hold = hold_after_change(@whereabouts(slot, before, now, horizon), slot, next, new_positions)
     if hold is some(held) {
       latest = max(latest else 0, held.since)
       indexes.push(u32(numbered.position_or_insert(hold, true)))
@@ -87,22 +91,34 @@ pub fn Holds.after_change(
 
 // Where a slot's unremembered connections are. A second change doesn't renew a hold, since every
 // connection that has sent a packet in between is remembered.
-pub inline fn Holds.standing(self, slot: Int, slots: SlotTable, now: u64, horizon: u64) -> Hold? {
-  @get(slot, horizon) else Hold { position: try slots.owner_position(slot), since: now }
+pub inline fn Holds.whereabouts(
+  self,
+  slot: Int,
+  slots: SlotTable,
+  now: u64,
+  horizon: u64,
+) -> Whereabouts? {
+  claim if @fits(slots) and result is some(found) { 0 <= found.position < slots.machines.size }
+
+  match @get(slot, horizon) {
+    some(hold) => Whereabouts { position: hold.position, silent_since: hold.since }
+    none => Whereabouts { position: try slots.owner_position(slot), silent_since: now }
+  }
 }
 
-// Returns a slot's hold after a change. There's none if the machine is left out, or has the slot.
+// Returns a slot's hold after a change, given where its unremembered connections were. There's none
+// if their machine is left out, or has the slot.
 pub inline fn hold_after_change(
-  standing: Hold?,
+  before: Whereabouts?,
   slot: Int,
   next: SlotTable,
   new_positions: [Int?],
 ) -> Hold? {
-  proved require if standing is some(hold) { 0 <= hold.position < new_positions.size }
+  proved require if before is some(found) { 0 <= found.position < new_positions.size }
 
-  hold = try standing
-  position = try new_positions[hold.position]
-  if next.owner_position(slot) == position { none } else { Hold { position, since: hold.since } }
+  Whereabouts { position: old_position, silent_since } = try before
+  position = try new_positions[old_position]
+  if next.owner_position(slot) == position { none } else { Hold { position, since: silent_since } }
 }
 
 // Returns a slot's hold, unless it has lapsed.

@@ -5,7 +5,7 @@
 import bitset { BitSet }
 
 import ./hashing { true_hash }
-import ./holds { Hold, Holds }
+import ./holds { Holds, Whereabouts }
 import ./lookup { InvalidSize, SlotTable }
 import ./memory { Entry, Memory }
 import ./roster { DuplicateName, Machine }
@@ -134,7 +134,10 @@ fn LearningBalancer.learn(edit self, connection: [u8], slot: Int, is_first: Bool
       (old self).whereabouts(connection)?.position
     }
 
-  claim if result is some(position) { @whereabouts(connection) == Hold { position, since: @now } }
+  claim if result is some(position) {
+    @whereabouts(connection) == Whereabouts { position, silent_since: @now }
+  }
+
   claim every other: List<u8> {
     other == connection or @whereabouts(other) == (old self).whereabouts(other)
   }
@@ -358,7 +361,7 @@ pub spec fn LearningBalancer.keeps(self, visit: Visit) -> Bool {
   @is_recent(visit.time)
     and @cutoff <= visit.time
     and @whereabouts(visit.connection) is some(found)
-    and visit.time <= found.since
+    and visit.time <= found.silent_since
     and @slots.machine_at(found.position)?.name == visit.home
 }
 

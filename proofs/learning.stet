@@ -17,10 +17,10 @@ spec fn is_sound(entry: Entry, slot: Int, slots: SlotTable, holds: Holds) -> Boo
 }
 
 // Where a later packet would go, and the latest that the connection can have been seen.
-spec fn LearningBalancer.whereabouts(self, connection: [u8]) -> Hold? {
+spec fn LearningBalancer.whereabouts(self, connection: [u8]) -> Whereabouts? {
   match @memory.get(connection, @horizon()) {
-    some(entry) => Hold { position: entry.position, since: entry.last_seen }
-    none => @holds.standing(slot_in(@slots, connection), @slots, @now, @horizon())
+    some(entry) => Whereabouts { position: entry.position, silent_since: entry.last_seen }
+    none => @holds.whereabouts(slot_in(@slots, connection), @slots, @now, @horizon())
   }
 }
 
@@ -62,7 +62,7 @@ spec fn is_successor(before: LearningBalancer, after: LearningBalancer, position
     })
     and (every slot in 0..after.slots.size {
       after.holds.stored(slot) == holds.hold_after_change(
-        before.holds.standing(slot, before.slots, before.now, horizon),
+        before.holds.whereabouts(slot, before.slots, before.now, horizon),
         slot,
         after.slots,
         positions,
