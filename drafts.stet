@@ -1,6 +1,6 @@
 // The pins that an update has asked for so far, before they're laid out.
 import ./ledger { Ledger, Pin, PinMap, is_part_of }
-import ./marks { fits_in_a_record, group_of, has_spilled, key_size, long_size }
+import ./marks { fits_in_a_record, group_of, key_size, long_size }
 import ./records { KeySize, Record, Records }
 
 pub type Draft {
@@ -61,9 +61,9 @@ pub inline fn Draft.add(edit self, connection: [u8], hash: u64, position: Int) {
   number = group_of(connection.size)
   if number >= @groups.size { add_groups(edit @groups, number) }
 
-  var mark = has_spilled
+  var mark = marks.with_spill(marks.vacant)
   if connection.size < long_size and position <= marks.max_marked_position {
-    mark = u16(2 * position + 2)
+    mark = marks.mark_for(position)
   } else {
     proof if not @ledger.pins.has(connection) {
       ledger.part_is_smaller(@ledger.pins, @pins.with_entry(connection, pin), connection)
@@ -160,6 +160,6 @@ pub spec fn is_draft_of(record: Record, pin: Pin) -> Bool {
   if fits_in_a_record(pin) {
     record.key == pin.connection and record.mark == 2 * pin.position + 2
   } else {
-    record.mark == has_spilled
+    record.mark == marks.spill_bit
   }
 }

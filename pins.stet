@@ -141,7 +141,7 @@ inline fn Group.place(
   rank = @cells.rank(page.hashes[i]) else never
   mark = @records.mark(rank, size)
   if marked_position(page.records.mark(i, size)) is some(position) {
-    if mark == 0 {
+    if mark == marks.vacant {
       @records.copy_in(rank, size, page.records, i)
       ledger.add_recorded(position, proof_only(pin))
       return
@@ -154,9 +154,7 @@ inline fn Group.place(
 
   // The pin is in the ledger's Map by now, and marking its cell disturbs no other pin.
   prove @has_only(ledger, number) and ledger.spilled.has(pin.connection)
-  prove marked_position(mark | has_spilled) == marked_position(mark)
-  prove ((mark | has_spilled) & has_spilled) != 0
-  @records.set_mark(rank, size, mark | has_spilled)
+  @records.set_mark(rank, size, marks.with_spill(mark))
   prove @has_only(ledger, number)
   prove every other: Pin {
     if (old self).finds(other, old ledger) { @finds(other, ledger) }
@@ -195,7 +193,7 @@ pub inline fn Pins.get(self, connection: [u8], hash: u64) -> Int? {
     return position
   }
 
-  if (mark & has_spilled) == 0 { return none }
+  if not has_spilled(mark) { return none }
   try @ledger.spilled.get(connection)
 }
 
@@ -211,9 +209,9 @@ pub inline fn Pins.remove(edit self, connection: [u8], hash: u64) {
   rank = group.cells.rank(u32.wrap(hash)) else return
   mark = group.records.mark(rank, size)
   if group.records.has_key(rank, size, connection) and marked_position(mark) is some(position) {
-    group.records.set_mark(rank, size, mark & has_spilled)
+    group.records.set_mark(rank, size, marks.without_position(mark))
     @ledger.remove_recorded(connection, position)
-  } else if (mark & has_spilled) != 0 {
+  } else if has_spilled(mark) {
     @ledger.remove_spilled(connection)
   }
 }

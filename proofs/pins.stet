@@ -24,7 +24,7 @@ spec fn Group.finds(self, pin: Pin, ledger: Ledger) -> Bool {
   record = @records.list.get(rank) else return false
   ledger.pins.get(pin.connection) == pin
     and if ledger.spilled.has(pin.connection) {
-      (record.mark & has_spilled) != 0
+      (record.mark & marks.spill_bit) != 0
     } else {
       record.key == pin.connection and marked_position(record.mark) == pin.position
     }
