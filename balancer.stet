@@ -76,6 +76,8 @@ inline fn Balancer.position_of(self, connection: [u8]) -> Int? {
   @position_by_hash(connection, hash_of(connection))
 }
 
+// This is `position_of` without `inline`. `route` is copied into each caller, and this keeps a
+// third copy of the lookup out of it, since there's no constant size to gain by.
 fn Balancer.position_of_other(self, connection: [u8]) -> Int? {
   claim result == @home(connection)
 

@@ -108,22 +108,25 @@ pub fn Cells.count(self) -> Size {
   count_in(@blocks)
 }
 
-// Returns whether a hash's cell is in use, and if so, its rank. A block's ranks are in order from
-// its highest cell down.
-pub inline fn Cells.locate(self, hash: u32) -> (Bool, Int) {
-  claim -1 <= result.1 <= 1 << 33
-  claim @rank_of(hash) == if result.0 { result.1 } else { none }
+// The rank of a cell that isn't in use means nothing, but is harmless to prefetch. This isn't an
+// optional so that an update can read either field without a branch, which it couldn't predict.
+pub data Cell { is_used: Bool, rank: Int }
 
-  block = @blocks.get(block_of(hash, @blocks.size)) else return (false, 0)
+// Returns the cell that a hash picks. A block's ranks are in order from its highest cell down.
+pub inline fn Cells.locate(self, hash: u32) -> Cell {
+  claim -1 <= result.rank <= 1 << 33
+  claim @rank_of(hash) == if result.is_used { result.rank } else { none }
+
+  block = @blocks.get(block_of(hash, @blocks.size)) else return Cell { is_used: false, rank: 0 }
   from_cell = block.used >> Int(hash & 31)
-  ((from_cell & 1) != 0, Int(block.used_before) + from_cell.count_ones() - 1)
+  Cell { is_used: (from_cell & 1) != 0, rank: Int(block.used_before) + from_cell.count_ones() - 1 }
 }
 
 pub inline fn Cells.rank(self, hash: u32) -> Int? {
   claim result == @rank_of(hash)
 
-  (is_in_use, rank) = @locate(hash)
-  if is_in_use { rank } else { none }
+  cell = @locate(hash)
+  if cell.is_used { cell.rank } else { none }
 }
 
 pub spec fn Cells.rank_of(self, hash: u32) -> Int? {

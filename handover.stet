@@ -14,6 +14,11 @@ type Handover {
 // Connections are taken in batches, a step at a time, so that their cache misses overlap.
 const batch_size = 256
 
+// An index in a batch takes just a byte, so a larger batch would need a wider type here.
+type BatchIndex = u8
+
+claim batch_size - 1 <= BatchIndex.max_value()
+
 // How many connections ahead to ask for, since they may be anywhere in the caller's memory.
 const prefetch_distance = 24
 
@@ -38,7 +43,7 @@ fn Handover.of(open: [[u8]], before: Balancer, next: SlotTable, moved_slots: [In
     draft: Draft.new(next.machines.size),
   }
 
-  var hashes = [u64(0); batch_size], unsettled = [u8(0); batch_size]
+  var hashes = [u64(0); batch_size], unsettled = [BatchIndex(0); batch_size]
   for start in 0..open.size by batch_size {
     // The earlier batches have just the pins and the stranded connections that they should.
     invariant handover.covers(open[..start], before, next)
@@ -75,7 +80,7 @@ inline fn Balancer.find_unsettled(
   hashes: [u64; batch_size],
   next: SlotTable,
   moved: BitSet,
-  edit unsettled: [u8; batch_size],
+  edit unsettled: [BatchIndex; batch_size],
 ) -> Size {
   proved require are_hashes_of(hashes, batch), next.size == @slots.size
   proved require every slot in 0..next.size {
@@ -91,7 +96,7 @@ inline fn Balancer.find_unsettled(
     might_be_pinned = @pins.might_have(connection.size, hashes[i])
     has_moved = moved.has(next.slot_of_hash(hashes[i]))
     proof if not might_be_pinned and not has_moved { stays_settled(self, connection, next) }
-    unsettled[count] = u8(i)
+    unsettled[count] = BatchIndex(i)
     count += Int(might_be_pinned | has_moved)
   }
 
@@ -103,7 +108,7 @@ inline fn Handover.add_batch(
   seen: ProofOnly<List<[u8]>>,
   batch: [[u8]],
   hashes: [u64; batch_size],
-  unsettled: [u8],
+  unsettled: [BatchIndex],
   before: Balancer,
   next: SlotTable,
 ) {

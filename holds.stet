@@ -28,6 +28,10 @@ pub type Holds { distinct: List<Hold?>, indexes: SlotIndexes, latest: u64 }
     if found is some(hold) { hold.since <= @latest }
   }
 
+// `distinct` starts with none, so that the many slots with no hold get their index without a
+// search.
+const no_hold_index = 0
+
 pub fn Holds.empty() -> Holds {
   claim result.is_empty()
 
@@ -55,12 +59,13 @@ pub fn Holds.after_change(
       }
   }
 
-  var numbered = Map<Hold?, Bool>(), indexes = List<u32>(), latest: u64? = none
-  _ = numbered.position_or_insert(none, true)
+  // A Set keeps the order in which its keys were added, so a hold's position is its index.
+  var numbered = Set<Hold?>(), indexes = List<u32>(), latest: u64? = none
+  numbered.add(none)
   indexes.reserve(next.size)
   for slot in 0..next.size {
     invariant indexes.size == slot and 1 <= numbered.size <= slot + 1
-    invariant numbered.keys()[0] is none
+    invariant numbered.keys()[no_hold_index] is none
     invariant every index in 1..numbered.size { indexes.any(used => used == index) }
     invariant every earlier, index in indexes {
       index < numbered.size
@@ -72,21 +77,28 @@ pub fn Holds.after_change(
         )
     }
 
-    invariant every found, _ in numbered {
+    invariant every found in numbered {
       if found is some(held) { latest is some(time) and held.since <= time }
     }
 
     hold = hold_after_change(@whereabouts(slot, before, now, horizon), slot, next, new_positions)
     if hold is some(held) {
       latest = max(latest else 0, held.since)
-      indexes.push(u32(numbered.position_or_insert(hold, true)))
+      indexes.push(u32(number(hold, edit numbered)))
     } else {
-      indexes.push(0)
+      indexes.push(no_hold_index)
     }
   }
 
   since = latest else return Holds.empty()
   Holds { distinct: numbered.keys(), indexes: SlotIndexes.of(indexes), latest: since }
+}
+
+// Returns a hold's position among those that have been numbered, and adds it if it's new.
+inline fn number(hold: Hold?, edit numbered: Set<Hold?>) -> Int {
+  if numbered.position(hold) is some(index) { return index }
+  numbered.add(hold)
+  numbered.size - 1
 }
 
 // Where a slot's unremembered connections are. A second change doesn't renew a hold, since every

@@ -242,7 +242,8 @@ pub fn LearningBalancer.set_idle_limit(edit self, idle_limit: u64, time: u64) {
     @idle_limit = idle_limit
   }
 
-  // This starts to free what has lapsed.
+  // If the limit is the same, this is what gives the time. Either way, it starts to free what has
+  // lapsed.
   @advance(time)
 }
 

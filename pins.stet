@@ -170,13 +170,13 @@ pub inline fn Pins.might_have(self, size: Size, hash: u64) -> Bool {
   }
 
   group = @groups.get(group_of(size)) else return false
-  group.cells.locate(u32.wrap(hash)).0
+  group.cells.locate(u32.wrap(hash)).is_used
 }
 
 // Starts to fetch the record that `get` would read.
 pub inline fn Pins.prefetch(self, size: Size, hash: u64) {
   group = @groups.get(group_of(size)) else return
-  group.records.prefetch(group.cells.locate(u32.wrap(hash)).1, key_size(size))
+  group.records.prefetch(group.cells.locate(u32.wrap(hash)).rank, key_size(size))
 }
 
 // Returns the position that a connection is pinned to.

@@ -48,12 +48,17 @@ spec fn are_hashes_of(hashes: [u64], batch: [[u8]]) -> Bool {
 }
 
 // Where a batch goes on after the first `count` of the connections that were picked from it.
-spec fn after(picked: [u8], count: Int) -> Int {
+spec fn after(picked: [BatchIndex], count: Int) -> Int {
   if 0 < count <= picked.size { picked[count - 1] + 1 } else { 0 }
 }
 
 // Whether `picked` has indexes of `batch` in ascending order, and leaves out only settled ones.
-spec fn Balancer.skips_only_settled(self, picked: [u8], batch: [[u8]], next: SlotTable) -> Bool {
+spec fn Balancer.skips_only_settled(
+  self,
+  picked: [BatchIndex],
+  batch: [[u8]],
+  next: SlotTable,
+) -> Bool {
   (every count, index in picked {
     index < batch.size and @are_settled(batch, after(picked, count), index, next)
   }) and @are_settled(batch, after(picked, picked.size), batch.size, next)
