@@ -1,9 +1,9 @@
 // Checks a LearningBalancer against a referee that tracks every connection, and every slot's past
 // owners. The rules allow more than one answer, so the referee judges an answer and then follows
 // it.
-import random { Rng }
+import random
 
-import ./clusters { Board, cluster }
+import ./clusters { Board, any_cluster, board_names, cluster }
 import ./slottable { LearningBalancer, Machine, SlotTable }
 
 data Open { home: Text, last_seen: u64 }
@@ -173,12 +173,6 @@ test "it keeps the rules through any steps" (steps: List<Step>) {
   }
 }
 
-// A quarter of the machines are missing from each list, and a third of the rest are draining.
-fn any_cluster(edit rng: Rng, names: [Text]) -> List<Machine> {
-  machines = names.map(name => Machine { name, weight: u32(rng.below(3)) })
-  machines.filter(_ => rng.below(4) > 0)
-}
-
 // Changes come often enough to overlap, and clients are silent for about as long as the limit.
 // If there are `limits`, it keeps switching among them.
 fn expect_fair_day(
@@ -190,15 +184,15 @@ fn expect_fair_day(
   limits: [u64] = [],
 ) {
   var rng = random.new(seed)
-  names = List.filled_by(machine_count, i => "board{i}")
+  names = board_names(machine_count)
   clients = List.filled_by(client_count, i => List.filled([13, 37, i % 80][i % 3], u8(i)))
-  var referee = Referee.new(any_cluster(edit rng, names), u64(client_count), size)
+  var referee = Referee.new(any_cluster(edit rng, names, max_weight: 2), u64(client_count), size)
   referee.advance(start)
   for step in 0..30 * client_count {
     time = referee.now.saturating_sub(1).saturating_add(u64(rng.below(3)))
     client = clients[rng.below(client_count)]
     if rng.below(client_count * 2) == 0 {
-      referee.update(any_cluster(edit rng, names), time)
+      referee.update(any_cluster(edit rng, names, max_weight: 2), time)
     } else if rng.choice(limits) is some(limit) and rng.below(client_count) == 0 {
       referee.set_limit(limit, time)
     } else {

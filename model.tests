@@ -2,7 +2,7 @@
 import random { Rng }
 import xxh
 
-import ./clusters { Board, cluster }
+import ./clusters { Board, any_cluster, board_names, cluster }
 import ./slottable { Balancer, Machine, SlotTable }
 
 // A machine gets a spare slot if fewer machines are ahead of it than there are spare slots.
@@ -126,19 +126,14 @@ fn any_connection(edit rng: Rng, sizes: [Size]) -> List<u8> {
   connection
 }
 
-// About a quarter of the machines are missing, and a quarter of the rest are draining.
-fn any_cluster(edit rng: Rng, count: Size) -> List<Machine> {
-  machines = List.filled_by(count, i => Machine { name: "board{i}", weight: u32(rng.below(4)) })
-  machines.filter(_ => rng.below(4) > 0)
-}
-
 fn expect_plain_day(seed: u64, machine_count: Size, connection_count: Size, sizes: [Size]) {
   var rng = random.new(seed)
+  names = board_names(machine_count)
   var open = List.filled_by(connection_count, _ => any_connection(edit rng, sizes))
-  var balancer = Balancer.new(any_cluster(edit rng, machine_count), 101)
+  var balancer = Balancer.new(any_cluster(edit rng, names, max_weight: 3), 101)
   var plain = PlainBalancer { slots: balancer.slots }
   for _ in 0..3 {
-    machines = any_cluster(edit rng, machine_count)
+    machines = any_cluster(edit rng, names, max_weight: 3)
     change = balancer.update(machines, open.map(connection => connection[..]))
     expect change.stranded == plain.update(machines, open)
 

@@ -1,10 +1,8 @@
 // Times lookups, builds and updates on a table of the default size.
-import slottable { Balancer, LearningBalancer, Machine, SlotTable }
+import slottable { Balancer, LearningBalancer, SlotTable }
 import extra/timing
 
-fn boards(count: Size) -> List<Machine> {
-  List.filled_by(count, i => Machine { name: "board{i}", weight: u32(1 + i % 8) })
-}
+import /fixtures/boards { boards }
 
 fn main() {
   // Each has 13 bytes, as two IPv4 addresses, two ports and a protocol do.

@@ -3,9 +3,7 @@ import random
 import slottable { Balancer, Machine }
 import extra/timing
 
-fn boards(count: Size) -> List<Machine> {
-  List.filled_by(count, i => Machine { name: "board{i}", weight: u32(1 + i % 8) })
-}
+import /fixtures/boards { boards }
 
 // A cluster that grows by a quarter, while some connections are open.
 type Growth { name: Text, before: Balancer, machines: List<Machine>, open: List<List<u8>> }

@@ -2,11 +2,9 @@
 // connections, and more machines than 16 bits can number.
 import slottable { Balancer, Machine, SlotTable }
 
-const size = 1_000_003
+import /fixtures/boards { boards }
 
-fn boards(from: Int, count: Size) -> List<Machine> {
-  List.filled_by(count, i => Machine { name: "board{from + i}", weight: u32(1 + (from + i) % 8) })
-}
+const size = 1_000_003
 
 fn check_shares(slots: SlotTable, machines: [Machine]) {
   var counts = Map.of(machines, machine => (copy machine.name, 0))
@@ -23,8 +21,8 @@ fn check_shares(slots: SlotTable, machines: [Machine]) {
 }
 
 fn main() {
-  first = boards(0, 70_000)
-  second = boards(1000, 70_000)
+  first = boards(70_000)
+  second = boards(70_000, first: 1000)
   remaining = Set.of(second.map(machine => copy machine.name))
   connections = List.filled_by(1_000_000, i => "client{i}")
 

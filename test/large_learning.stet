@@ -1,22 +1,21 @@
 // Checks a LearningBalancer at a size that's beyond the other tests: a million slots, a million
 // open connections that nearly all have to be remembered, and more machines than 16 bits can
 // number.
-import slottable { LearningBalancer, Machine }
+import slottable { LearningBalancer }
+
+import /fixtures/boards { boards }
 
 const size = 1_000_003
 const idle_limit = 100
 
-fn boards(from: Int, count: Size, weight: u32) -> List<Machine> {
-  List.filled_by(count, i => Machine { name: "board{from + i}", weight })
-}
-
 fn main() {
   connections = List.filled_by(1_000_000, i => "client{i}")
-  var balancer = LearningBalancer.new(boards(0, 70_000, 1), idle_limit, size)
+  var balancer = LearningBalancer.new(boards(70_000, weight: 1), idle_limit, size)
   for connection in connections { _ = balancer.route(connection, 0, is_first: true) }
 
   // All the machines are drained, and then their successors change while the connections are busy.
-  first = balancer.update(boards(0, 70_000, 0) + boards(70_000, 1000, 1), 10).previous
+  drained = boards(70_000, weight: 0)
+  first = balancer.update(drained + boards(1000, first: 70_000, weight: 1), 10).previous
   for time in [u64(100), 200] {
     for connection in connections {
       home = first.choose(connection) else panic("{connection} had no machine")
@@ -25,7 +24,7 @@ fn main() {
       }
     }
 
-    _ = balancer.update(boards(0, 70_000, 0) + boards(70_000 + Int(time), 1000, 1), time)
+    _ = balancer.update(drained + boards(1000, first: 70_000 + Int(time), weight: 1), time)
     if balancer.remembered_count() != connections.size { panic("a connection wasn't remembered") }
     if balancer.is_safe_to_unplug("board0") { panic("a busy machine was called safe") }
   }
