@@ -1,7 +1,9 @@
 // Times a LearningBalancer after a flood of a million connections. Each time is compared with that
-// of a flood that ends all at once, so the speed of the machine doesn't matter.
-import slottable { LearningBalancer, Machine }
+// of a simpler flood, so the speed of the machine doesn't matter.
+import slottable { LearningBalancer }
 import unix { Process }
+
+import /fixtures/draining { drain, only_pi, send }
 
 const flood_size = 1_000_000
 
@@ -27,21 +29,6 @@ fn client(number: Int) -> [u8; 13] {
   var connection = [u8(0); 13]
   connection.store_le64(0, u64(number))
   connection
-}
-
-fn only_pi() -> LearningBalancer {
-  LearningBalancer.new([Machine { name: "pi", weight: 1 }], 100)
-}
-
-fn drain(edit balancer: LearningBalancer, time: u64) {
-  machines = [Machine { name: "pi", weight: 0 }, Machine { name: "rock", weight: 1 }]
-  _ = balancer.update(machines, time)
-}
-
-fn send(edit balancer: LearningBalancer, connection: [u8], time: u64, is_first: Bool, home: Str) {
-  if balancer.route(connection, time, is_first)?.name != home {
-    panic("a packet didn't go to {home} at {time}")
-  }
 }
 
 fn expect_state(balancer: LearningBalancer, remembered: Int, is_pi_safe: Bool) {
@@ -119,27 +106,8 @@ fn pause_when_most_are_closed() -> Int {
   longest_pause(edit balancer)
 }
 
-// A change gives the time too, and by 120 those that didn't stay have ended.
-fn change_when_some_stay(stays: fn(Int) -> Bool) -> Int {
-  var balancer = flooded_on_pi(stays)
-  nanoseconds_of(() => drain(edit balancer, 120))
-}
-
-// Times a second flood at 150. By then nothing is remembered, however `leave` ends "ssh".
-fn flood_after(leave: fn(edit LearningBalancer)) -> Int {
-  var balancer = flooded()
-  leave(edit balancer)
-  taken = nanoseconds_of(() => {
-    for i in 0..flood_size {
-      send(edit balancer, client(flood_size + i), 150, true, "rock")
-    }
-  })
-
-  expect_state(balancer, remembered: 0, is_pi_safe: true)
-  taken
-}
-
-fn main() {
+// Setting the limit or giving the time mustn't pause for much longer than when all end at once.
+fn check_giving_the_time() {
   // These take up to about twice as long. Freeing them one by one takes over thirty times as long.
   limit = 6 * pause_when_all_end()
   expect_within(limit, "a call with ssh open", pause_when_ssh_stays)
@@ -163,28 +131,54 @@ fn main() {
       pause_when_some_stay(i => i * 7919 % flood_size < staying)
     })
   }
+}
 
-  // A change has to look at every connection, but those that have ended mustn't add much to that.
-  change_limit = 4 * change_when_some_stay(_ => true)
+// A change gives the time too, and by 120 those that didn't stay have ended.
+fn change_when_some_stay(stays: fn(Int) -> Bool) -> Int {
+  var balancer = flooded_on_pi(stays)
+  nanoseconds_of(() => drain(edit balancer, 120))
+}
+
+// A change has to look at every connection, but those that have ended mustn't add much to that.
+fn check_changes() {
+  limit = 4 * change_when_some_stay(_ => true)
   for spacing in [2, 10, flood_size] {
-    expect_within(change_limit, "a change with one in {spacing} open", () => {
+    expect_within(limit, "a change with one in {spacing} open", () => {
       change_when_some_stay(i => i % spacing == 0)
     })
   }
+}
 
-  // With nothing remembered, it shouldn't matter that "ssh" was once the last to be seen.
-  flood_limit = 3 * flood_after((edit _) => {})
-  expect_within(flood_limit, "a flood after ssh was closed", () => flood_after((edit balancer) => {
+// Times a second flood at 150. By then nothing is remembered, however `leave` ends "ssh".
+fn flood_after(leave: fn(edit LearningBalancer)) -> Int {
+  var balancer = flooded()
+  leave(edit balancer)
+  taken = nanoseconds_of(() => {
+    for i in 0..flood_size {
+      send(edit balancer, client(flood_size + i), 150, is_first: true, "rock")
+    }
+  })
+
+  expect_state(balancer, remembered: 0, is_pi_safe: true)
+  taken
+}
+
+// With nothing remembered, it shouldn't matter that "ssh" was once the last to be seen.
+fn check_packets_with_nothing_remembered() {
+  limit = 3 * flood_after((edit _) => {})
+  expect_within(limit, "a flood after ssh was closed", () => flood_after((edit balancer) => {
     send(edit balancer, "ssh", 100, is_first: false, "pi")
     balancer.close("ssh")
   }))
 
-  expect_within(
-    flood_limit,
-    "a flood after ssh started afresh",
-    () => flood_after((edit balancer) => {
-      send(edit balancer, "ssh", 100, is_first: false, "pi")
-      send(edit balancer, "ssh", 101, is_first: true, "rock")
-    }),
-  )
+  expect_within(limit, "a flood after ssh started afresh", () => flood_after((edit balancer) => {
+    send(edit balancer, "ssh", 100, is_first: false, "pi")
+    send(edit balancer, "ssh", 101, is_first: true, "rock")
+  }))
+}
+
+fn main() {
+  check_giving_the_time()
+  check_changes()
+  check_packets_with_nothing_remembered()
 }
