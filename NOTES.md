@@ -37,9 +37,9 @@
   stranded.
 - A pin lasts until `close`, or an update that doesn't need it. Until then, a new connection with
   the same bytes goes to the pinned machine, even one that's draining.
-- In a `LearningBalancer`, a later packet of a connection that isn't open goes where the slot's
-  silent connections are, if it may still have any on a former owner. That machine may be draining,
-  and the connection may be one that I've just closed. Otherwise it goes to the table's choice.
+- If a slot has had several recent owners, a later packet of a connection that isn't open goes to
+  the one that may still have the slot's silent connections. If none may, it goes to the table's
+  choice.
 - A machine with no slot and no open connection may be called safe before the idle limit has passed,
   if no silent connection could be on it.
 - Once a slot is no longer held for a former owner, a higher idle limit doesn't hold it again. What
