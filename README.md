@@ -196,12 +196,12 @@ With nothing remembered and no recent change, a `LearningBalancer`'s packet take
 |-|-|
 | A packet, while there are ended connections to free | 250 ns |
 | A rare packet that makes more room, or gives back a lot at once | 3 to 15 ms |
-| `advance` or `set_idle_limit` | Up to 50 ns with nothing to free, and otherwise up to 15 ms |
+| `advance` or `set_idle_limit` | Up to 50 ns with nothing to free, and otherwise up to 20 ms |
 | `remembered_count`, or `is_safe_to_unplug` for a machine with no slot | Up to 2 ms, since it may look at every connection |
 | An update | 15 to 100 ms |
 | An update that leaves no need to remember them, such as unplugging their machine | 70 to 250 ms |
 
-The pauses grow with the flood. With 4.8 million connections in 400 MB, `advance` and `set_idle_limit` take up to 35 ms. However many stay open, that's never much more than twice as long as when they all end at once.
+The pauses grow with the flood. With 4.8 million connections in 400 MB, the longest call of `advance` or `set_idle_limit` takes 35 to 100 ms, depending on the machine. However many stay open, that's never much more than twice as long as when they all end at once.
 
 If under one in 64 of a flood stay open, a call or two of `advance` gives back the memory of the rest. If more do, it takes up to about 70 calls, or a packet or two for each connection in the flood. If only a small share has ended, each call or packet just checks one more. The balancer keeps some room for reuse until three quarters of the connections have gone.
 
